@@ -1,0 +1,105 @@
+// A ring that markers have cut into arcs, some of which may have been given to penguins.
+//
+// Gap n is just before pebble n. Each marker stands in a gap of its own, and begins an arc that
+// runs clockwise to the next marker. So a marker and its arc have the same index.
+import ./ring { Color, Penguin, Ring }
+
+pub data Marker { gap: Size, owner: Penguin? = none }
+
+pub type Division { pub readonly ring: Ring, pub readonly markers: List<Marker> }
+  claim @markers.size >= 1
+  claim every marker in @markers { marker.gap < @ring.pebbles.size }
+  claim every marker in @markers { may_own(@ring, marker.owner) }
+  claim every i, a in @markers {
+    every j, b in @markers { i == j or a.gap != b.gap }
+  }
+
+fn may_own(ring: Ring, owner: Penguin?) -> Bool {
+  if owner is some(penguin) { ring.is_shared_by(penguin) } else { true }
+}
+
+pub fn Division.from_markers(ring: Ring, markers: [Marker]) -> Division? {
+  claim if result is some(division) { division.ring == ring and division.markers == markers }
+
+  if markers.is_empty() { return none }
+  for i, marker in markers {
+    if marker.gap >= ring.pebbles.size or not may_own(ring, marker.owner) { return none }
+    if markers[..i].any(earlier => earlier.gap == marker.gap) { return none }
+  }
+
+  Division { ring, markers }
+}
+
+pub fn Division.is_cut_at(self, gap: Int) -> Bool { @markers.any(marker => marker.gap == gap) }
+
+// How many pebbles lie between a marker and this position, going clockwise.
+fn Division.steps_from(self, marker: Size, position: Size) -> Int {
+  gap = @markers[marker].gap
+  if position >= gap { position - gap } else { position - gap + @ring.pebbles.size }
+}
+
+pub fn Division.arc_length(self, arc: Size) -> Int {
+  claim every other, marker in @markers { other == arc or result <= @steps_from(arc, marker.gap) }
+  claim result == @ring.pebbles.size
+    or any other, marker in @markers { other != arc and result == @steps_from(arc, marker.gap) }
+
+  var length: Int = @ring.pebbles.size
+  for other, marker in @markers {
+    if other != arc { length = min(length, @steps_from(arc, marker.gap)) }
+  }
+
+  length
+}
+
+pub fn Division.arc_has(self, arc: Size, pebble: Size) -> Bool {
+  require arc < @markers.size
+  claim never panics
+
+  @steps_from(arc, pebble) < @arc_length(arc)
+}
+
+// The arc that a pebble lies in, which is that of the nearest marker behind it.
+pub fn Division.arc_of(self, pebble: Size) -> Size {
+  require pebble < @ring.pebbles.size
+
+  // Every pebble is in exactly one arc.
+  claim result < @markers.size
+  claim every arc in 0..@markers.size { @arc_has(arc, pebble) == (arc == result) }
+
+  var nearest: Size = 0
+  for arc in 1..@markers.size {
+    invariant nearest < arc
+    invariant every other in 0..arc { @steps_from(nearest, pebble) <= @steps_from(other, pebble) }
+
+    if @steps_from(arc, pebble) < @steps_from(nearest, pebble) { nearest = arc }
+  }
+
+  nearest
+}
+
+// The colors along an arc, clockwise.
+pub fn Division.arc_colors(self, arc: Size) -> List<Color> {
+  start = @markers[arc].gap
+  List.filled_by(@arc_length(arc), step => @ring.pebbles[(start + step) % @ring.pebbles.size])
+}
+
+// Who has each pebble of the ring.
+pub fn Division.owners(self) -> List<Penguin?> {
+  List.filled_by(@ring.pebbles.size, pebble => @markers[@arc_of(pebble)].owner)
+}
+
+// Gives an arc to a penguin, or takes it back. A penguin from outside the flock gets nothing.
+pub fn Division.given(self, arc: Size, owner: Penguin?) -> Division {
+  require arc < @markers.size
+  claim result.ring == @ring
+  claim result.markers
+    == if may_own(@ring, owner) {
+      @markers.with_item_at(arc, Marker { gap: @markers[arc].gap, owner })
+    } else {
+      @markers
+    }
+
+  var markers = @markers
+  if may_own(@ring, owner) { markers[arc].owner = owner }
+  Division { ring: @ring, markers }
+}
