@@ -103,3 +103,32 @@ pub fn Division.given(self, arc: Size, owner: Penguin?) -> Division {
   if may_own(@ring, owner) { markers[arc].owner = owner }
   Division { ring: @ring, markers }
 }
+
+// Moves a marker to a gap, unless that's taken. While it stays between its neighbors, the arcs on
+// either side just grow and shrink. If it hops over one, the two arcs that it parted are joined,
+// and go to whoever had the longer. Both halves of the arc where it lands stay with their owner.
+pub fn Division.moved(self, marker: Size, gap: Size) -> Division {
+  require marker < @markers.size, gap < @ring.pebbles.size
+  claim result.ring == @ring and result.markers.size == @markers.size
+  claim if @is_cut_at(gap) { result == self } else { result.markers[marker].gap == gap }
+  claim every other, it in @markers { other == marker or result.markers[other].gap == it.gap }
+
+  if @is_cut_at(gap) { return self }
+
+  behind = @arc_behind(marker)
+  landing = @arc_of(gap)
+  var markers = @markers
+  markers[marker].gap = gap
+  if landing != marker and landing != behind {
+    if @arc_length(marker) > @arc_length(behind) { markers[behind].owner = @markers[marker].owner }
+    markers[marker].owner = @markers[landing].owner
+  }
+
+  Division { ring: @ring, markers }
+}
+
+// The arc that ends at this marker.
+fn Division.arc_behind(self, marker: Size) -> Size {
+  gap = @markers[marker].gap
+  @arc_of(if gap == 0 { @ring.pebbles.size - 1 } else { gap - 1 })
+}

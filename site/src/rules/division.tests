@@ -22,3 +22,34 @@ test "markers have to stand in different gaps of the ring" {
   expect Division.from_markers(ring, [Marker { gap: 4 }]) is none
   expect Division.from_markers(ring, [Marker { gap: 0, owner: :gus }]) is none
 }
+
+fn on_twelve(markers: [(Size, Penguin?)]) -> Division { divided("rrrrrrrrrrrr", 4, markers) }
+
+test "a marker that slides between its neighbors changes no arc's owner" {
+  before = on_twelve([(1, :pip), (4, :mabel), (9, :gus)])
+  expect before.moved(0, 3) == on_twelve([(3, :pip), (4, :mabel), (9, :gus)])
+  expect before.moved(0, 10) == on_twelve([(10, :pip), (4, :mabel), (9, :gus)])
+}
+
+test "a marker can't move to a gap that's taken" {
+  before = on_twelve([(1, :pip), (4, :mabel)])
+  expect before.moved(0, 4) == before
+}
+
+test "a marker that hops leaves its two arcs to the owner of the longer" {
+  before = on_twelve([(0, :pip), (1, :mabel), (5, :gus), (7, :tilly)])
+  expect before.moved(1, 9) == on_twelve([(0, :mabel), (9, :tilly), (5, :gus), (7, :tilly)])
+  expect before.moved(2, 9) == on_twelve([(0, :pip), (1, :mabel), (9, :tilly), (7, :tilly)])
+}
+
+type Twelfth = Size where it < 12
+
+test "the arcs' pebbles are the ring's, each once and in order" (moves: List<(Twelfth, Twelfth)>) {
+  var division = divided("rbygkrrbygkr", 2, [(0, :pip), (3, :mabel), (6, none), (9, :pip)])
+  for (marker, gap) in moves { division = division.moved(marker % 4, gap) }
+
+  clockwise = [0, 1, 2, 3].sorted_by(arc => division.markers[arc].gap)
+  var pebbles = clockwise.flat_map(arc => division.arc_colors(arc))
+  pebbles.rotate_right(division.markers[clockwise[0]].gap)
+  expect pebbles == division.ring.pebbles
+}
