@@ -88,6 +88,12 @@ pub fn Division.owners(self) -> List<Penguin?> {
   List.filled_by(@ring.pebbles.size, pebble => @markers[@arc_of(pebble)].owner)
 }
 
+// Each pebble's color, and who has it.
+pub fn Division.handout(self) -> List<(Color, Penguin?)> {
+  owners = @owners()
+  List.filled_by(owners.size, pebble => (@ring.pebbles[pebble], owners[pebble]))
+}
+
 // Gives an arc to a penguin, or takes it back. A penguin from outside the flock gets nothing.
 pub fn Division.given(self, arc: Size, owner: Penguin?) -> Division {
   require arc < @markers.size

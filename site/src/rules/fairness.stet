@@ -1,0 +1,51 @@
+// Counts what each penguin has been given, and decides whether that's fair.
+import ./division { Division }
+import ./ring { Color, Penguin }
+
+// How many pebbles of a color this penguin has, or for none, how many are still in the nest.
+pub fn held(division: Division, owner: Penguin?, color: Color) -> Int {
+  count_held(division.handout(), owner, color)
+}
+
+fn count_held(handout: [(Color, Penguin?)], owner: Penguin?, color: Color) -> Int {
+  handout.count(pebble => pebble.0 == color and pebble.1 == owner)
+}
+
+pub fn is_fair(division: Division) -> Bool {
+  claim result == every penguin in division.ring.flock() {
+    every color: Color { held(division, penguin, color) == division.ring.share(color) }
+  }
+
+  handout = division.handout()
+  division.ring.flock().all(penguin => {
+    Color.all.all(color => count_held(handout, penguin, color) == division.ring.share(color))
+  })
+}
+
+spec fn is_accounted_for(division: Division, color: Color) -> Bool {
+  given = held(division, :pip, color)
+    + held(division, :mabel, color)
+    + (if division.ring.is_shared_by(:gus) { held(division, :gus, color) } else { 0 })
+    + (if division.ring.is_shared_by(:tilly) { held(division, :tilly, color) } else { 0 })
+
+  given + held(division, none, color) == division.ring.pebbles.count(pebble => pebble == color)
+}
+
+// However the ring is cut and handed out, no pebble is lost and none is counted twice.
+pub proof fn every_pebble_is_counted_once(division: Division, color: Color) {
+  claim is_accounted_for(division, color)
+}
+
+// This is fairness as the penguins see it, with no mention of shares: nothing is left in the nest,
+// and nobody has more of any color than anybody else.
+pub proof fn fair_means_equal(division: Division) {
+  claim is_fair(division) == every color: Color {
+    held(division, none, color) == 0 and every a in division.ring.flock() {
+      every b in division.ring.flock() { held(division, a, color) == held(division, b, color) }
+    }
+  }
+
+  prove every color: Color { is_accounted_for(division, color) } by {
+    every_pebble_is_counted_once(division, color)
+  }
+}
