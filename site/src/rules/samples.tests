@@ -1,6 +1,8 @@
 // Short ways for tests to write rings and divisions.
+import random
 import ./division { Division, Marker }
-import ./ring { FlockSize, Penguin, Ring }
+import ./puzzle { Puzzle }
+import ./ring { Color, FlockSize, Penguin, Ring }
 
 pub fn ring_of(letters: Str, flock_size: FlockSize) -> Ring {
   Ring.parse(letters, flock_size) else panic("the sample can't be shared")
@@ -9,4 +11,20 @@ pub fn ring_of(letters: Str, flock_size: FlockSize) -> Ring {
 pub fn divided(letters: Str, flock_size: FlockSize, markers: [(Size, Penguin?)]) -> Division {
   placed = markers.map(((gap, owner)) => Marker { gap, owner })
   Division.from_markers(ring_of(letters, flock_size), placed) else panic("the markers don't fit")
+}
+
+pub fn puzzle_of(letters: Str, flock_size: FlockSize) -> Puzzle {
+  Puzzle.solve(ring_of(letters, flock_size)) else panic("the sample takes too many cuts")
+}
+
+// A shuffled ring of up to `size` pebbles, in up to three colors.
+pub fn random_ring(seed: u32, flock_size: FlockSize, size: Int) -> Ring {
+  var rng = random.new(seed)
+  var pebbles = List<Color>()
+  for _ in 0..rng.between(1, size / flock_size) {
+    pebbles.grow_by(flock_size, Color.all[rng.below(3)])
+  }
+
+  rng.shuffle(edit pebbles)
+  Ring.from_pebbles(pebbles, flock_size) else panic("each color was added for the whole flock")
 }

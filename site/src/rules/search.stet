@@ -1,0 +1,83 @@
+// Looks for fair ways to cut a ring. Nothing here is proved, so puzzle.stet checks what it finds.
+import ./division { Marker }
+import ./ring { Color, Penguin, Ring }
+
+// A walk round the ring that hands out each pebble as it comes to it. Penguins are interchangeable,
+// so the walk serves them in order, starting with penguin 0, and their names are shuffled
+// afterward.
+type Walk {
+  pebbles: List<Color>,
+  // What each penguin is still owed, by color and in all.
+  owed: List<List<Int>>,
+  owed_in_all: List<Int>,
+  // Who has each pebble that's been passed.
+  owners: List<Size> = [],
+  found: List<List<Size>> = [],
+}
+
+// Every fair way to cut the ring in at most this many places.
+pub fn fair_cuts(ring: Ring, allowance: Int) -> List<List<Marker>> {
+  var walk = Walk {
+    pebbles: ring.pebbles,
+    owed: List.filled(ring.flock_size, Color.all.map(color => ring.share(color))),
+    owed_in_all: List.filled(ring.flock_size, Int(ring.pebbles.size / ring.flock_size)),
+  }
+
+  walk.give_next_to(0, 1, allowance)
+
+  namings = orders_of(ring.flock())
+  walk.found.flat_map(owners => namings.map(names => markers_for(owners, names)))
+}
+
+// Gives a penguin the next pebble, tries every way to go on from there, and takes the pebble back.
+// `served` is how many penguins then have something.
+fn Walk.give_next_to(edit self, penguin: Size, served: Int, cuts_left: Int) {
+  color = Int(@pebbles[@owners.size])
+  if @owed[penguin][color] == 0 or @cuts_needed_after(penguin) > cuts_left { return }
+
+  @owed[penguin][color] -= 1
+  @owed_in_all[penguin] -= 1
+  @owners.push(penguin)
+
+  if @owners.size == @pebbles.size {
+    @found.push(@owners)
+  } else {
+    for next in 0..min(served + 1, @owed.size) {
+      @give_next_to(next, max(served, next + 1), cuts_left - Int(next != penguin))
+    }
+  }
+
+  @owners.pop()
+  @owed_in_all[penguin] += 1
+  @owed[penguin][color] += 1
+}
+
+// It takes a cut to reach each other penguin who's still owed something, and one to get back to
+// penguin 0, whose arc the ring began with.
+fn Walk.cuts_needed_after(self, penguin: Size) -> Int {
+  var others = 0
+  for other in 1..@owed_in_all.size {
+    if other != penguin and @owed_in_all[other] > 0 { others += 1 }
+  }
+
+  if others == 0 and penguin == 0 { 0 } else { others + 1 }
+}
+
+// A marker goes wherever two neighboring pebbles have different owners.
+fn markers_for(owners: [Size], names: [Penguin]) -> List<Marker> {
+  var markers = List<Marker>()
+  for gap, owner in owners {
+    if owner != owners[(gap + owners.size - 1) % owners.size] {
+      markers.push(Marker { gap, owner: names[owner] })
+    }
+  }
+
+  markers
+}
+
+fn orders_of(penguins: [Penguin]) -> List<List<Penguin>> {
+  if penguins.is_empty() { return [[]] }
+  penguins.flat_map(last => {
+    orders_of(penguins.filter(other => other != last)).map(order => order + [last])
+  })
+}
