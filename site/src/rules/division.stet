@@ -65,6 +65,7 @@ pub fn Division.arc_of(self, pebble: Size) -> Size {
   // Every pebble is in exactly one arc.
   claim result < @markers.size
   claim every arc in 0..@markers.size { @arc_has(arc, pebble) == (arc == result) }
+  claim every arc in 0..@markers.size { @steps_from(result, pebble) <= @steps_from(arc, pebble) }
 
   var nearest: Size = 0
   for arc in 1..@markers.size {

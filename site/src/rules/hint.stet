@@ -1,0 +1,108 @@
+// Suggests one step toward the solution that's nearest to what the player has done so far.
+import ./division { Division }
+import ./fairness { is_fair }
+import ./puzzle { is_solution }
+import ./round { Round, Step }
+
+pub data Hint { step: Step, solution: Division }
+
+// A marker goes from a gap that the solution doesn't cut to a free one that it does. An arc is only
+// handed over once the cuts are the solution's, and goes to the penguin who has it there.
+spec fn belongs_to(solution: Division, step: Step, division: Division) -> Bool {
+  match step {
+    :move(marker, gap) => marker < division.markers.size
+      and not solution.is_cut_at(division.markers[marker].gap)
+      and solution.is_cut_at(gap)
+      and not division.is_cut_at(gap)
+    :give(arc, owner) => arc < division.markers.size
+      and division.markers[arc].owner != owner
+      and solution.markers.any(it => it.gap == division.markers[arc].gap and it.owner == owner)
+      and has_cuts_of(division, solution)
+      and has_cuts_of(solution, division)
+  }
+}
+
+spec fn has_cuts_of(a: Division, b: Division) -> Bool {
+  every marker in b.markers { a.is_cut_at(marker.gap) }
+}
+
+pub fn hint_for(round: Round) -> Hint? {
+  claim (result is none) == is_fair(round.division)
+  claim if result is some(hint) {
+    is_solution(hint.solution, round.puzzle.ring, round.puzzle.allowance)
+      and belongs_to(hint.solution, hint.step, round.division)
+  }
+
+  division = round.division
+  if is_fair(division) { return none }
+
+  solution = round.puzzle.solutions.max_by(it => likeness(division, it)) else never
+  proof marker_order_is_irrelevant(division, solution)
+  step = next_move(division, solution) else try next_gift(division, solution)
+  Hint { step, solution }
+}
+
+// Cuts in the right places count for most, and then arcs that are with the right penguins.
+fn likeness(division: Division, solution: Division) -> (Int, Int) {
+  cuts = division.markers.count(marker => solution.is_cut_at(marker.gap))
+  gifts = division.markers.count(marker => solution.markers.has(marker))
+  (cuts, gifts)
+}
+
+// Sends the first marker that's out of place to the nearest gap that needs one.
+fn next_move(division: Division, solution: Division) -> Step? {
+  require division.markers.size == solution.markers.size
+  claim if result is some(step) {
+    step is :move(_, _) and belongs_to(solution, step, division)
+  } else {
+    has_cuts_of(division, solution) and has_cuts_of(solution, division)
+  }
+
+  proof cuts_match_both_ways(division, solution)
+  proof cuts_match_both_ways(solution, division)
+  marker = try division.markers.find_where(it => not solution.is_cut_at(it.gap))
+  from = division.markers[marker].gap
+  missing = solution.markers.filter(it => not division.is_cut_at(it.gap))
+  nearest = try missing.min_by(it => distance(from, it.gap, division.ring.pebbles.size))
+  :move(marker, nearest.gap)
+}
+
+fn next_gift(division: Division, solution: Division) -> Step? {
+  proved require has_cuts_of(division, solution) and has_cuts_of(solution, division)
+  claim if result is some(step) {
+    belongs_to(solution, step, division)
+  } else {
+    every marker in division.markers { solution.markers.has(marker) }
+  }
+
+  arc = try division.markers.find_where(it => not solution.markers.has(it))
+  wanted = try solution.markers.first_where(it => it.gap == division.markers[arc].gap)
+  :give(arc, wanted.owner)
+}
+
+// How far apart two gaps are, the short way round a ring of this size.
+fn distance(a: Int, b: Int, size: Int) -> Int { min((a - b).abs(), size - (a - b).abs()) }
+
+proof fn cuts_match_both_ways(a: Division, b: Division) {
+  require a.markers.size == b.markers.size
+  claim if has_cuts_of(a, b) { has_cuts_of(b, a) }
+
+  if has_cuts_of(a, b) {
+    pigeonhole(b.markers, it => it.gap, a.markers.map(it => it.gap))
+  }
+}
+
+proof fn marker_order_is_irrelevant(a: Division, b: Division) {
+  require a.ring == b.ring
+
+  spec is_alike = has_cuts_of(a, b) and every marker in a.markers { b.markers.has(marker) }
+  claim if is_alike { is_fair(a) == is_fair(b) }
+
+  if is_alike {
+    prove every pebble in 0..a.ring.pebbles.size {
+      a.markers[a.arc_of(pebble)] == b.markers[b.arc_of(pebble)]
+    }
+
+    prove a.handout() == b.handout()
+  }
+}

@@ -1,0 +1,48 @@
+import ./ring { FlockSize, Penguin }
+import ./puzzle { Puzzle }
+import ./samples { puzzle_of, random_ring }
+
+// This ring can only be shared by cutting it at gaps 2 and 6. The markers start at 0 and 3.
+fn two_runs() -> Round { Round(puzzle_of("rrrrbbbb", 2)) }
+
+test "a marker that's out of place is sent to the nearest cut that's missing" {
+  expect hint_for(two_runs().after(:move(0, 7)))?.step == :move(0, 6)
+  expect hint_for(two_runs().after(:move(0, 1)))?.step == :move(0, 2)
+}
+
+test "a marker that's in place is left there" {
+  expect hint_for(two_runs().after(:move(0, 2)))?.step == :move(1, 6)
+}
+
+test "once the cuts are right, a hint goes along with the arcs that have been given" {
+  cut = two_runs().after(:move(0, 2)).after(:move(1, 6))
+  expect hint_for(cut.after(:give(0, :pip)))?.step == :give(1, :mabel)
+  expect hint_for(cut.after(:give(0, :mabel)))?.step == :give(1, :pip)
+  expect hint_for(cut.after(:give(0, :mabel)).after(:give(1, :pip))) is none
+}
+
+test "from any muddle, the hints reach a truce, moving each marker and giving each arc at most once" (
+  seed: u32,
+  flock_size: FlockSize,
+  muddle: List<(u8, u8, Penguin?)>,
+) {
+  ring = random_ring(seed, flock_size, 14)
+  var round = Round(Puzzle.solve(ring) else return)
+  cuts = round.puzzle.allowance
+  for (marker, gap, owner) in muddle {
+    round = round.after(:move(marker % cuts, gap % ring.pebbles.size))
+    round = round.after(:give(marker % cuts, owner))
+  }
+
+  var moved = Set<Size>(), given = Set<Size>()
+  while hint_for(round) is some(hint) {
+    match hint.step {
+      :move(marker, _) => expect moved.add(marker)
+      :give(arc, _) => expect given.add(arc)
+    }
+
+    round = round.after(hint.step)
+  }
+
+  expect is_fair(round.division)
+}
