@@ -1,0 +1,44 @@
+// Where things go in the picture of a ring. The origin is the ring's center, and angles are in
+// degrees, clockwise from the top, where gap 0 is.
+import math { pi }
+
+pub data Point { x: F64, y: F64 }
+
+pub fn Point.text(self) -> Text { "{@x.to_fixed(1)} {@y.to_fixed(1)}" }
+
+pub fn polar(radius: F64, degrees: F64) -> Point {
+  radians = degrees * pi / 180.0
+  Point { x: radius * radians.sin(), y: -radius * radians.cos() }
+}
+
+pub data Layout { pebble_count: Size }
+
+// A short ring is drawn tighter and with larger pebbles, so that it still looks like a rim.
+pub fn Layout.radius(self) -> F64 { min(150.0 + 6.0 * F64(@pebble_count), 272.0) }
+
+pub fn Layout.band_width(self) -> F64 {
+  min(0.9 * 2.0 * pi * @radius() / F64(@pebble_count), 116.0)
+}
+
+pub fn Layout.inner_radius(self) -> F64 { @radius() - @band_width() / 2.0 }
+pub fn Layout.outer_radius(self) -> F64 { @radius() + @band_width() / 2.0 }
+
+pub fn Layout.gap_angle(self, gap: Int) -> F64 { 360.0 * F64(gap) / F64(@pebble_count) }
+
+pub fn Layout.pebble_angle(self, pebble: Int) -> F64 { @arc_angle(pebble, 1) }
+
+// The angle of an arc's middle.
+pub fn Layout.arc_angle(self, start: Int, length: Int) -> F64 {
+  @gap_angle(start) + @gap_angle(length) / 2.0
+}
+
+// An SVG path from the middle of an arc's first pebble to the middle of its last.
+pub fn Layout.arc_path(self, start: Int, length: Int) -> Text {
+  radius = @radius()
+
+  // A browser leaves out an arc that ends where it began, so one pebble's gets a little length.
+  sweep = @gap_angle(length - 1) + 0.1
+  from = polar(radius, @pebble_angle(start))
+  to = polar(radius, @pebble_angle(start) + sweep)
+  "M {from.text()} A {radius} {radius} 0 {Int(sweep > 180.0)} 1 {to.text()}"
+}

@@ -1,0 +1,56 @@
+// The nest: its pebbles, the arcs that they're cut into, and the markers between those.
+import ../art/egg { Egg }
+import ../art/pebble { Pebble }
+import ../rules/layout { Layout, polar }
+import ../state/game
+
+live division = game.round.division
+live layout = Layout { pebble_count: @division.ring.pebbles.size }
+
+pub view Board() {
+  <svg id="board" viewBox="-380 -380 760 760" role="group" aria-label="The nest">
+    <circle class="mound-shade" cy="12" r={@layout.outer_radius() + 16.0}/>
+    <circle class="mound" r={@layout.outer_radius() + 16.0}/>
+    <circle class="hollow" r={@layout.inner_radius() - 14.0}/>
+    <Egg/>
+    for arc in 0..@division.markers.size { <Arc arc={arc}/> }
+    <Pebbles/>
+    for marker in 0..@division.markers.size { <CutMarker marker={marker}/> }
+  </svg>
+}
+
+view Pebbles() {
+  <g class="pebbles" aria-hidden="true">
+    for at, color in @division.ring.pebbles key at {
+      center = polar(@layout.radius(), @layout.pebble_angle(at))
+      tilt = at * 37 % 50 - 25
+      <g transform="translate({center.text()}) rotate({tilt}) scale({@layout.band_width() / 128.0})">
+        <Pebble color={color}/>
+      </g>
+    }
+  </g>
+}
+
+view Arc(arc: Size) {
+  marker = @division.markers.get(arc) else return
+  path = @layout.arc_path(marker.gap, @division.arc_length(arc))
+
+  <g id="arc-{arc + 1}" class="arc">
+    <path class="edge" d={path} stroke-width={@layout.band_width()}/>
+    <path class="band" d={path} stroke-width={@layout.band_width() - 8.0}/>
+  </g>
+}
+
+// An icicle that points into its gap, with a numbered knob to hold it by.
+view CutMarker(marker: Size) {
+  gap = @division.markers.get(marker)?.gap else return
+  angle = @layout.gap_angle(gap)
+
+  <g id="marker-{marker + 1}" class="marker" style.rotate="{angle}deg">
+    <g transform="translate(0 {-@layout.outer_radius() - 32.0})">
+      <path class="icicle" d="M -14 14 L -5 44 L 0 {@layout.band_width() + 46.0} L 5 44 L 14 14 Z"/>
+      <circle class="knob" r="25"/>
+      <text style.rotate="{-angle}deg">"{marker + 1}"</text>
+    </g>
+  </g>
+}
