@@ -16,3 +16,9 @@ body {
   color: var(--ink);
   background: var(--snow-shade);
 }
+
+/* A penguin's scarf is the color of its arcs. None of these is a pebble's color. */
+.owner-pip { --scarf: #0b8791 }
+.owner-mabel { --scarf: #d63a8c }
+.owner-gus { --scarf: #c9610a }
+.owner-tilly { --scarf: #8455dd }

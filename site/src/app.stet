@@ -1,5 +1,7 @@
 import ./art/scenery { Scenery }
+import ./state/game
 import ./views/board { Board }
+import ./views/flock { Flock }
 
 view Page() {
   <div class="page">
@@ -8,8 +10,9 @@ view Page() {
       <h1>"The Penguins’ Pebble Truce"</h1>
     </header>
     <main>
-      <div class="colony">
+      <div class="colony" class.crowded={game.round.division.ring.flock_size > 2}>
         <div class="nest"><Board/></div>
+        <Flock/>
       </div>
     </main>
   </div>

@@ -12,3 +12,12 @@ test "the pebbles are drawn in order, clockwise from the top" {
   third = tab.attribute(css(".pebbles > :nth-child(3)"), "transform") else ""
   expect third.starts_with("translate(210.0 ")
 }
+
+test "each penguin starts with empty slots for its share, and squawks for all of it" {
+  tab = open_tab("/")
+  expect tab.texts(css(".remark"))
+    == ["Squawk! I’m short 3 red and 2 blue.", "Honk! I’m short 3 red and 2 blue."]
+  expect tab.count(css("#penguin-pip .tally-red .slot")) == 3
+  expect tab.count(css("#penguin-pip .tally-blue .slot")) == 2
+  expect tab.count(css(".slot.filled")) == 0
+}

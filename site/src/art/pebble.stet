@@ -12,8 +12,8 @@ pub view Pebble(color: Color) {
 }
 
 // A pebble to use among text, outside any other picture.
-pub view PebbleIcon(color: Color, ...svg) {
-  <svg ... viewBox="-54 -51 108 108" aria-hidden="true"><Pebble color={color}/></svg>
+pub view PebbleIcon(color: Color) {
+  <svg viewBox="-54 -51 108 108" aria-hidden="true"><Pebble color={color}/></svg>
 }
 
 table outline(color: Color) -> Str {

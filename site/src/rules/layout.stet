@@ -23,6 +23,12 @@ pub fn Layout.band_width(self) -> F64 {
 pub fn Layout.inner_radius(self) -> F64 { @radius() - @band_width() / 2.0 }
 pub fn Layout.outer_radius(self) -> F64 { @radius() + @band_width() / 2.0 }
 
+// The picture leaves room round the ring for the markers' knobs.
+pub fn Layout.view_box(self) -> Text {
+  half = @outer_radius() + 62.0
+  "{-half} {-half} {2.0 * half} {2.0 * half}"
+}
+
 pub fn Layout.gap_angle(self, gap: Int) -> F64 { 360.0 * F64(gap) / F64(@pebble_count) }
 
 pub fn Layout.pebble_angle(self, pebble: Int) -> F64 { @arc_angle(pebble, 1) }

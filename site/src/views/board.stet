@@ -8,7 +8,7 @@ live division = game.round.division
 live layout = Layout { pebble_count: @division.ring.pebbles.size }
 
 pub view Board() {
-  <svg id="board" viewBox="-380 -380 760 760" role="group" aria-label="The nest">
+  <svg id="board" viewBox={@layout.view_box()} role="group" aria-label="The nest">
     <circle class="mound-shade" cy="12" r={@layout.outer_radius() + 16.0}/>
     <circle class="mound" r={@layout.outer_radius() + 16.0}/>
     <circle class="hollow" r={@layout.inner_radius() - 14.0}/>

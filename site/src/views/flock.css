@@ -1,0 +1,81 @@
+.claimant {
+  --slot: 27px;
+  position: relative;
+  display: grid;
+  grid-template-columns: minmax(0, 1fr);
+  justify-items: center;
+  align-items: center;
+  gap: 10px 4px;
+  padding: 8px;
+  border-radius: 24px;
+  user-select: none;
+}
+
+.remark {
+  position: relative;
+  grid-column: 1 / -1;
+  display: grid;
+  place-items: center;
+  width: 100%;
+  min-height: 3.7em;
+  margin: 0;
+  padding: 0.4em 0.7em;
+  border: 2px solid var(--tone);
+  border-radius: 1.1em;
+  background: var(--paper);
+  font-size: 0.95rem;
+  font-weight: 600;
+  line-height: 1.25;
+  text-align: center;
+  text-wrap: balance;
+}
+
+.remark::after {
+  content: "";
+  position: absolute;
+  top: calc(100% - 5px);
+  left: var(--tail, calc(50% - 6px));
+  box-sizing: border-box;
+  width: 12px;
+  height: 12px;
+  border: solid var(--tone);
+  border-width: 0 2px 2px 0;
+  background: inherit;
+  rotate: 45deg;
+}
+
+.remark-short { --tone: #e9796a }
+.remark-overloaded { --tone: #e3b23c }
+.remark-content { --tone: #47ab62 }
+
+.figure { display: grid; justify-items: center; width: min(100%, 180px, 24dvh) }
+
+.name {
+  padding: 1px 12px;
+  border-radius: 1em;
+  background: var(--scarf);
+  color: #fff;
+  font-weight: 700;
+}
+
+.tallies { display: grid; gap: 3px }
+.tally { display: flex; flex-wrap: wrap; align-items: center; gap: 2px }
+
+.slot {
+  display: grid;
+  width: var(--slot);
+  height: var(--slot);
+  border: 1.5px dashed light-dark(#8fa9bd, #9db2c9);
+  border-radius: 50%;
+}
+
+.slot :global(svg) { opacity: 0.5; scale: 0.55; transition: scale 0.2s, opacity 0.2s }
+.filled { border-color: transparent }
+.filled :global(svg) { opacity: 1; scale: 1.2 }
+.extra { width: 1.7em; color: light-dark(#b3331f, #ffb4a8); font-size: calc(var(--slot) * 0.58) }
+
+/* Where two penguins share a side, their tallies go beside them. */
+@media (width > 760px) {
+  :global(.crowded) .claimant { --tail: 22%; --slot: 24px; grid-template-columns: 1fr 1fr }
+  :global(.crowded) .figure { width: min(100%, 17dvh) }
+}

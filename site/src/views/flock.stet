@@ -1,0 +1,52 @@
+// The penguins who stand round the nest, with what each one has and says.
+import ../art/pebble { PebbleIcon }
+import ../art/penguin { Portrait }
+import ../rules/fairness { held, is_fair }
+import ../rules/ring { Color, Penguin }
+import ../rules/squawk { mood_of, remark_of }
+import ../state/game
+
+live division = game.round.division
+
+pub view Flock() {
+  for penguin in @division.ring.flock() { <Claimant penguin={penguin}/> }
+}
+
+view Claimant(penguin: Penguin) {
+  live mood = mood_of(@division, penguin)
+  live remark = remark_of(@division, penguin)
+
+  <section
+    id="penguin-{penguin.name}"
+    class="claimant owner-{penguin.name}"
+    aria-label={penguin.label}
+  >
+    <p class="remark remark-{@mood.name}" aria-live="polite">{@remark}</p>
+    <div class="figure">
+      // The key replays the penguin's flapping whenever it has something new to say.
+      <Portrait key={@remark} penguin={penguin} mood={@mood} is_dancing={is_fair(@division)}/>
+      <span class="name">{penguin.label}</span>
+    </div>
+    <div class="tallies">
+      for color in @division.ring.colors() {
+        <Tally
+          color={color}
+          count={held(@division, penguin, color)}
+          share={@division.ring.share(color)}
+        />
+      }
+    </div>
+  </section>
+}
+
+// A slot for each pebble that a penguin is owed, and a count of any extras.
+view Tally(color: Color, count: Int, share: Int) {
+  <div class="tally tally-{color.name}" role="img" aria-label="{count} of {share} {color.name}">
+    for slot in 0..share {
+      <span class="slot" class.filled={slot < count}><PebbleIcon color={color}/></span>
+    }
+    <b class="extra">
+      if count > share { "+{count - share}" }
+    </b>
+  </div>
+}
