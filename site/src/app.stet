@@ -1,10 +1,11 @@
 import ./art/scenery { Scenery }
 import ./state/game
+import ./state/hand
 import ./views/board { Board }
 import ./views/flock { Flock }
 
 view Page() {
-  <div class="page">
+  <div class="page" on.keydown.escape={hand.let_go()}>
     <Scenery/>
     <header>
       <h1>"The Penguins’ Pebble Truce"</h1>

@@ -32,6 +32,15 @@ pub fn Division.from_markers(ring: Ring, markers: [Marker]) -> Division? {
 
 pub fn Division.is_cut_at(self, gap: Int) -> Bool { @markers.any(marker => marker.gap == gap) }
 
+pub fn Division.free_gaps(self) -> List<Size> {
+  List.filled_by(@ring.pebbles.size, gap => Size(gap)).filter(gap => not @is_cut_at(gap))
+}
+
+// The first free gap that a marker comes to, where a direction of 1 is clockwise and -1 isn't.
+pub fn Division.next_free_gap(self, marker: Size, direction: Int) -> Size? {
+  @free_gaps().min_by(gap => direction * @steps_from(marker, gap))
+}
+
 // How many pebbles lie between a marker and this position, going clockwise.
 fn Division.steps_from(self, marker: Size, position: Size) -> Int {
   gap = @markers[marker].gap

@@ -53,3 +53,10 @@ test "the arcs' pebbles are the ring's, each once and in order" (moves: List<(Tw
   pebbles.rotate_right(division.markers[clockwise[0]].gap)
   expect pebbles == division.ring.pebbles
 }
+
+test "the next free gap is past any markers, and past the top" {
+  division = on_twelve([(0, none), (11, none), (1, none)])
+  expect division.next_free_gap(0, 1) == 2
+  expect division.next_free_gap(0, -1) == 10
+  expect divided("rr", 2, [(0, none), (1, none)]).next_free_gap(0, 1) is none
+}

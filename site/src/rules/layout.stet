@@ -1,6 +1,7 @@
 // Where things go in the picture of a ring. The origin is the ring's center, and angles are in
 // degrees, clockwise from the top, where gap 0 is.
 import math { pi }
+import ./division { Division }
 
 pub data Point { x: F64, y: F64 }
 
@@ -22,10 +23,11 @@ pub fn Layout.band_width(self) -> F64 {
 
 pub fn Layout.inner_radius(self) -> F64 { @radius() - @band_width() / 2.0 }
 pub fn Layout.outer_radius(self) -> F64 { @radius() + @band_width() / 2.0 }
+pub fn Layout.knob_radius(self) -> F64 { @outer_radius() + 32.0 }
 
 // The picture leaves room round the ring for the markers' knobs.
 pub fn Layout.view_box(self) -> Text {
-  half = @outer_radius() + 62.0
+  half = @knob_radius() + 30.0
   "{-half} {-half} {2.0 * half} {2.0 * half}"
 }
 
@@ -47,4 +49,16 @@ pub fn Layout.arc_path(self, start: Int, length: Int) -> Text {
   from = polar(radius, @pebble_angle(start))
   to = polar(radius, @pebble_angle(start) + sweep)
   "M {from.text()} A {radius} {radius} 0 {Int(sweep > 180.0)} 1 {to.text()}"
+}
+
+pub fn Point.degrees(self) -> F64 { @x.atan2(-@y) * 180.0 / pi }
+
+// The shorter turn from one angle to another, which is negative if it's counterclockwise.
+pub fn turn_between(from: F64, to: F64) -> F64 { to - from - 360.0 * ((to - from) / 360.0).round() }
+
+// Where a marker lands if it's let go at this angle: the nearest gap that no other marker has.
+pub fn landing_gap(division: Division, marker: Size, degrees: F64) -> Size {
+  layout = Layout { pebble_count: division.ring.pebbles.size }
+  choices = [division.markers[marker].gap] + division.free_gaps()
+  choices.min_by(gap => turn_between(degrees, layout.gap_angle(gap)).abs()) else never
 }

@@ -2,6 +2,7 @@
   display: block;
   width: 100%;
   overflow: visible;
+  touch-action: none;
   user-select: none;
 }
 
@@ -20,7 +21,3 @@ text {
 .arc path { fill: none; stroke-linecap: round; transition: stroke 0.2s }
 .edge { stroke: var(--scarf, light-dark(#c2d3e0, #8fa6bf)) }
 .band { stroke: color-mix(in srgb, var(--scarf, #d3e0ea) 36%, light-dark(#fff, #9db2c9)) }
-
-.icicle { fill: #9fe0fa; stroke: #14557c; stroke-width: 2.5; stroke-linejoin: round }
-.knob { fill: #14557c; stroke: #fff; stroke-width: 4 }
-.marker text { fill: #fff }

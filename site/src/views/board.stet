@@ -2,9 +2,10 @@
 import ../art/egg { Egg }
 import ../art/pebble { Pebble }
 import ../rules/layout { Layout, polar }
-import ../state/game
+import ../state/hand
+import ./marker { CutMarker, FreeGaps }
 
-live division = game.round.division
+live division = hand.shown
 live layout = Layout { pebble_count: @division.ring.pebbles.size }
 
 pub view Board() {
@@ -15,7 +16,10 @@ pub view Board() {
     <Egg/>
     for arc in 0..@division.markers.size { <Arc arc={arc}/> }
     <Pebbles/>
-    for marker in 0..@division.markers.size { <CutMarker marker={marker}/> }
+    <FreeGaps layout={@layout}/>
+    for at, marker in @division.markers key at {
+      <CutMarker layout={@layout} marker={at} gap={marker.gap}/>
+    }
   </svg>
 }
 
@@ -38,19 +42,5 @@ view Arc(arc: Size) {
   <g id="arc-{arc + 1}" class="arc">
     <path class="edge" d={path} stroke-width={@layout.band_width()}/>
     <path class="band" d={path} stroke-width={@layout.band_width() - 8.0}/>
-  </g>
-}
-
-// An icicle that points into its gap, with a numbered knob to hold it by.
-view CutMarker(marker: Size) {
-  gap = @division.markers.get(marker)?.gap else return
-  angle = @layout.gap_angle(gap)
-
-  <g id="marker-{marker + 1}" class="marker" style.rotate="{angle}deg">
-    <g transform="translate(0 {-@layout.outer_radius() - 32.0})">
-      <path class="icicle" d="M -14 14 L -5 44 L 0 {@layout.band_width() + 46.0} L 5 44 L 14 14 Z"/>
-      <circle class="knob" r="25"/>
-      <text style.rotate="{-angle}deg">"{marker + 1}"</text>
-    </g>
   </g>
 }

@@ -4,9 +4,9 @@ import ../art/penguin { Portrait }
 import ../rules/fairness { held, is_fair }
 import ../rules/ring { Color, Penguin }
 import ../rules/squawk { mood_of, remark_of }
-import ../state/game
+import ../state/hand
 
-live division = game.round.division
+live division = hand.shown
 
 pub view Flock() {
   for penguin in @division.ring.flock() { <Claimant penguin={penguin}/> }

@@ -1,0 +1,25 @@
+.marker { cursor: grab; outline: none }
+.icicle { fill: #9fe0fa; stroke: #14557c; stroke-width: 2.5; stroke-linejoin: round }
+.knob { fill: #14557c; stroke: #fff; stroke-width: 4 }
+.marker:hover .knob, .held .knob { fill: #1c7cb5; scale: 1.12 }
+.marker:focus-visible .reach { r: 33px; stroke: var(--ink); stroke-width: 3 }
+
+text {
+  fill: #fff;
+  font-size: 26px;
+  font-weight: 700;
+  text-anchor: middle;
+  dominant-baseline: central;
+}
+
+/* This gives a finger more to hit than what's drawn. */
+.reach { fill: transparent }
+
+.gap { cursor: pointer; outline: none }
+.dot { fill: #1c7cb5; stroke: #fff; stroke-width: 3 }
+.gap:hover .dot { scale: 1.5 }
+
+@media (prefers-reduced-motion: no-preference) {
+  .marker, text { transition: rotate 0.14s ease-out }
+  .knob, .dot { transition: scale 0.14s }
+}

@@ -1,0 +1,75 @@
+// The cut markers, and the gaps that they can move to.
+import ../rules/layout { Layout, polar, turn_between }
+import ../state/game
+import ../state/hand
+
+// An icicle that points into its gap, with a numbered knob to hold it by.
+pub view CutMarker(layout: Layout, marker: Size, gap: Size) {
+  live is_held = hand.held == :marker(marker)
+  live target = if @is_held and hand.marker_angle is some(dragged) {
+    dragged
+  } else {
+    layout.gap_angle(gap)
+  }
+
+  // This may wind past 360, so that a marker glides across the top and not the long way round.
+  var angle = layout.gap_angle(gap)
+
+  task follow_target {
+    restart on @target
+
+    @angle += turn_between(@angle, @target)
+  }
+
+  fn nudge(direction: Int) {
+    next = game.round.division.next_free_gap(marker, direction) else return
+    game.play(:move(marker, next))
+  }
+
+  <g
+    id="marker-{marker + 1}"
+    class="marker"
+    class.held={@is_held}
+    style.rotate="{@angle}deg"
+    role="slider"
+    tabindex="0"
+    aria-label="Marker {marker + 1}"
+    aria-valuemin="0"
+    aria-valuemax={layout.pebble_count - 1}
+    aria-valuenow={gap}
+    aria-valuetext="before pebble {gap + 1}"
+    on.pointerdown={hand.press(:marker(marker), event)}
+    on.click={hand.tap(:marker(marker))}
+    on.keydown.right.prevent={nudge(1)}
+    on.keydown.up.prevent={nudge(1)}
+    on.keydown.left.prevent={nudge(-1)}
+    on.keydown.down.prevent={nudge(-1)}
+  >
+    <g transform="translate(0 {-layout.knob_radius()})">
+      <circle class="reach" r="40"/>
+      <path class="icicle" d="M -14 14 L -5 44 L 0 {layout.band_width() + 46.0} L 5 44 L 14 14 Z"/>
+      <circle class="knob" r="25"/>
+      <text style.rotate="{-@angle}deg">"{marker + 1}"</text>
+    </g>
+  </g>
+}
+
+// While a marker is held, a dot shows each gap that it can go to.
+pub view FreeGaps(layout: Layout) {
+  some(:marker(marker)) = hand.held else return
+
+  for gap in game.round.division.free_gaps() {
+    <g
+      id="gap-{gap}"
+      class="gap"
+      transform="translate({polar(layout.knob_radius(), layout.gap_angle(gap)).text()})"
+      role="button"
+      tabindex="-1"
+      aria-label="Cut before pebble {gap + 1}"
+      on.click={game.play(:move(marker, gap))}
+    >
+      <circle class="reach" r="34"/>
+      <circle class="dot" r="9"/>
+    </g>
+  }
+}
