@@ -1,6 +1,7 @@
 import ./art/scenery { Scenery }
 import ./state/game
 import ./state/hand
+import ./views/arc { CarriedArc }
 import ./views/board { Board }
 import ./views/flock { Flock }
 
@@ -16,5 +17,6 @@ view Page() {
         <Flock/>
       </div>
     </main>
+    <CarriedArc/>
   </div>
 }

@@ -22,3 +22,20 @@ pub fn place_marker(tab: BrowserTab, marker: Int, gap: Int) {
   tab.click(knob(marker))
   tab.click(css("#gap-{gap}"))
 }
+
+pub fn arc_tag(arc: Int) -> Text { css("#arc-{arc} text") }
+
+// The initial of each arc's owner, as in "P?M".
+pub fn owners(tab: BrowserTab) -> Text { tab.texts(css(".arc text")).join("") }
+
+pub fn give_arc(tab: BrowserTab, arc: Int, name: Str) {
+  tab.click(arc_tag(arc))
+  tab.click("Give the arc to {name}")
+}
+
+// Drags an arc over something, and keeps hold of it.
+pub fn carry_arc(tab: BrowserTab, arc: Int, selector: Str) {
+  tab.hover(arc_tag(arc))
+  tab.pointer_down()
+  tab.point_at(css(selector), 40.0, 20.0)
+}

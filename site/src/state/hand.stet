@@ -4,16 +4,20 @@ import browser
 import page
 import extra/sortable/dragging
 import ../rules/layout { Point, landing_gap }
+import ../rules/ring { Penguin }
 import ../rules/round { Step }
 import ./game
 
-pub type Piece = marker(Size)
+pub type Piece = marker(Size) | arc(Size)
 
 // The piece that's being dragged, or that has been tapped and is waiting for a second tap.
 pub var held: Piece? = none
 
-// The angle of the pointer, while it drags a marker.
-pub var marker_angle: F64? = none
+// The pointer's angle round the nest, during a drag.
+pub var angle = 0.0
+
+// What would be played if the pointer let go now.
+pub var pending: Step? = none
 
 live drag = dragging.drag<Piece>(
   on.lift: lift(value),
@@ -22,18 +26,14 @@ live drag = dragging.drag<Piece>(
   on.cancel: let_go(),
 )
 
-// What would be played if the pointer let go now.
-live pending: Step? = match (@held, @marker_angle) {
-  (some(:marker(marker)), some(angle)) =>
-    :move(marker, landing_gap(game.round.division, marker, angle))
-  else => none
-}
+pub live is_dragging = @drag.is_lifted
+pub live pointer = @drag.pointer
+pub live held_arc: Size? = if @held is some(:arc(arc)) { arc } else { none }
 
 // The page shows the outcome of a drag as it goes.
-pub live shown = if @pending is some(step) {
-  game.round.after(step).division
-} else {
-  game.round.division
+pub live shown = match @pending {
+  some(step) => game.round.after(step).division
+  none => game.round.division
 }
 
 pub fn press(piece: Piece, event: PointerEvent) {
@@ -41,13 +41,20 @@ pub fn press(piece: Piece, event: PointerEvent) {
 }
 
 pub fn tap(piece: Piece) {
-  @held = if @held == piece { none } else { piece }
+  was_held = @held == piece
+  let_go()
+  if not was_held { @held = piece }
+}
+
+// Gives the arc that's held to a penguin, or with none, leaves it in the nest.
+pub fn give_to(owner: Penguin?) {
+  if @held_arc is some(arc) { game.play(:give(arc, owner)) }
 }
 
 pub fn let_go() {
   @drag.stop()
   @held = none
-  @marker_angle = none
+  @pending = none
 }
 
 fn lift(piece: Piece) {
@@ -58,13 +65,32 @@ fn lift(piece: Piece) {
 }
 
 fn follow() {
+  match @held {
+    some(:marker(marker)) => aim_marker(marker)
+    some(:arc(arc)) => aim_arc(arc)
+    none => {}
+  }
+}
+
+fn aim_marker(marker: Size) {
   board = page.rect("#board") else return
   from_center = Point {
-    x: @drag.pointer.x - board.x - board.width / 2.0,
-    y: @drag.pointer.y - board.y - board.height / 2.0,
+    x: @pointer.x - board.x - board.width / 2.0,
+    y: @pointer.y - board.y - board.height / 2.0,
   }
 
-  @marker_angle = from_center.degrees()
+  @angle = from_center.degrees()
+  @pending = :move(marker, landing_gap(game.round.division, marker, @angle))
+}
+
+fn aim_arc(arc: Size) {
+  owner = Penguin.all.first_where(penguin => is_over("#penguin-{penguin.name}"))
+  @pending = if owner is not none or is_over("#egg") { :give(arc, owner) } else { none }
+}
+
+fn is_over(selector: Str) -> Bool {
+  box = page.rect(selector) else return false
+  box.x <= @pointer.x <= box.x + box.width and box.y <= @pointer.y <= box.y + box.height
 }
 
 fn put_down() {

@@ -3,6 +3,7 @@ import ../art/egg { Egg }
 import ../art/pebble { Pebble }
 import ../rules/layout { Layout, polar }
 import ../state/hand
+import ./arc { Arc }
 import ./marker { CutMarker, FreeGaps }
 
 live division = hand.shown
@@ -13,8 +14,16 @@ pub view Board() {
     <circle class="mound-shade" cy="12" r={@layout.outer_radius() + 16.0}/>
     <circle class="mound" r={@layout.outer_radius() + 16.0}/>
     <circle class="hollow" r={@layout.inner_radius() - 14.0}/>
-    <Egg/>
-    for arc in 0..@division.markers.size { <Arc arc={arc}/> }
+    <g
+      id="egg"
+      role="button"
+      tabindex="-1"
+      aria-label="Leave the arc in the nest"
+      on.click={hand.give_to(none)}
+    >
+      <Egg/>
+    </g>
+    for arc in 0..@division.markers.size { <Arc layout={@layout} arc={arc}/> }
     <Pebbles/>
     <FreeGaps layout={@layout}/>
     for at, marker in @division.markers key at {
@@ -32,15 +41,5 @@ view Pebbles() {
         <Pebble color={color}/>
       </g>
     }
-  </g>
-}
-
-view Arc(arc: Size) {
-  marker = @division.markers.get(arc) else return
-  path = @layout.arc_path(marker.gap, @division.arc_length(arc))
-
-  <g id="arc-{arc + 1}" class="arc">
-    <path class="edge" d={path} stroke-width={@layout.band_width()}/>
-    <path class="band" d={path} stroke-width={@layout.band_width() - 8.0}/>
   </g>
 }

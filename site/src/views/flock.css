@@ -79,3 +79,20 @@
   :global(.crowded) .claimant { --tail: 22%; --slot: 24px; grid-template-columns: 1fr 1fr }
   :global(.crowded) .figure { width: min(100%, 17dvh) }
 }
+
+/* While an arc is held, this covers each penguin who could have it. */
+.drop-target {
+  position: absolute;
+  inset: 0;
+  height: auto;
+  border: 2px dashed var(--scarf);
+  border-radius: inherit;
+  background: none;
+  box-shadow: none;
+  cursor: pointer;
+}
+
+.drop-target:hover, .drop-target.aimed-at {
+  border-style: solid;
+  background: color-mix(in srgb, var(--scarf) 12%, transparent);
+}

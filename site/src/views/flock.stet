@@ -36,6 +36,14 @@ view Claimant(penguin: Penguin) {
         />
       }
     </div>
+    if hand.held_arc is some(arc) {
+      <button
+        class="drop-target"
+        class.aimed-at={hand.pending == :give(arc, penguin)}
+        aria-label="Give the arc to {penguin.label}"
+        on.click={hand.give_to(penguin)}
+      ></button>
+    }
   </section>
 }
 

@@ -6,11 +6,7 @@ import ../state/hand
 // An icicle that points into its gap, with a numbered knob to hold it by.
 pub view CutMarker(layout: Layout, marker: Size, gap: Size) {
   live is_held = hand.held == :marker(marker)
-  live target = if @is_held and hand.marker_angle is some(dragged) {
-    dragged
-  } else {
-    layout.gap_angle(gap)
-  }
+  live target = if @is_held and hand.is_dragging { hand.angle } else { layout.gap_angle(gap) }
 
   // This may wind past 360, so that a marker glides across the top and not the long way round.
   var angle = layout.gap_angle(gap)

@@ -1,0 +1,36 @@
+.arc { cursor: grab; outline: none }
+path { fill: none; stroke-linecap: round; transition: stroke 0.2s }
+
+.edge { stroke: var(--scarf, light-dark(#c2d3e0, #8fa6bf)) }
+.band { stroke: color-mix(in srgb, var(--scarf, #d3e0ea) 36%, light-dark(#fff, #b4c6d9)) }
+.arc:hover .edge { stroke: var(--scarf, #66839b) }
+.arc.held .edge, .arc:focus-visible .edge { stroke: var(--ink) }
+.held { filter: drop-shadow(0 5px 8px #17324a88) }
+
+circle { fill: var(--scarf, #66839b) }
+
+text {
+  fill: #fff;
+  font-size: 23px;
+  font-weight: 700;
+  text-anchor: middle;
+  dominant-baseline: central;
+}
+
+.carried {
+  position: fixed;
+  z-index: 2;
+  display: flex;
+  flex-wrap: wrap;
+  width: max-content;
+  max-width: 340px;
+  padding: 6px 8px;
+  border-radius: 24px;
+  background: #fff;
+  box-shadow: 0 8px 22px #17324a55;
+  translate: -50% -90%;
+  rotate: -4deg;
+  pointer-events: none;
+}
+
+.carried :global(svg) { width: 32px }
