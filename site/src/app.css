@@ -13,7 +13,7 @@ h1 { margin: 0; font-size: 1.3rem }
 
 main {
   display: grid;
-  grid-template: auto 1fr auto / minmax(0, 1fr);
+  grid-template: 1fr auto / minmax(0, 1fr);
   gap: 4px;
 }
 

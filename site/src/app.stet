@@ -1,12 +1,13 @@
 import ./art/scenery { Scenery }
 import ./state/game
-import ./state/hand
+import ./state/keys
 import ./views/arc { CarriedArc }
 import ./views/board { Board }
+import ./views/controls { Controls }
 import ./views/flock { Flock }
 
 view Page() {
-  <div class="page" on.keydown.escape={hand.let_go()}>
+  <div class="page" on.keydown={keys.press(event)}>
     <Scenery/>
     <header>
       <h1>"The Penguins’ Pebble Truce"</h1>
@@ -16,6 +17,7 @@ view Page() {
         <div class="nest"><Board/></div>
         <Flock/>
       </div>
+      <Controls/>
     </main>
     <CarriedArc/>
   </div>

@@ -1,4 +1,7 @@
 // The round that's being played.
+import extra/undo { History }
+import ../rules/fairness { is_fair }
+import ../rules/hint { hint_for }
 import ../rules/puzzle { Puzzle }
 import ../rules/ring { Ring }
 import ../rules/round { Round, Step }
@@ -6,12 +9,48 @@ import ./hand
 
 pub var round = first_round()
 
+var history = History<Round>.new()
+var wants_hint = false
+
+pub live is_won = is_fair(@round.division)
+pub live can_undo = @history.can_undo()
+pub live can_redo = @history.can_redo()
+
+// The hint is worked out from the round, so it can't be left over from an earlier one.
+pub live hinted: Step? = if @wants_hint { hint_for(@round)?.step } else { none }
+
 fn first_round() -> Round {
   ring = Ring.parse("rrrrrrbbbb", 2) else never
   Round(Puzzle.solve(ring) else never)
 }
 
-pub fn play(step: Step) {
+pub fn play(step: Step) { change_to(@round.after(step)) }
+
+pub fn start_over() { change_to(Round(@round.puzzle)) }
+
+pub fn undo() {
+  clear_the_table()
+  @history.undo(edit @round)
+}
+
+pub fn redo() {
+  clear_the_table()
+  @history.redo(edit @round)
+}
+
+pub fn ask_for_hint() {
   hand.let_go()
-  @round = @round.after(step)
+  @wants_hint = true
+}
+
+fn change_to(take next: Round) {
+  if next.division == @round.division { return hand.let_go() }
+
+  clear_the_table()
+  @history.record(replace(edit @round, next))
+}
+
+fn clear_the_table() {
+  hand.let_go()
+  @wants_hint = false
 }

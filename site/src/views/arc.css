@@ -6,6 +6,8 @@ path { fill: none; stroke-linecap: round; transition: stroke 0.2s }
 .arc:hover .edge { stroke: var(--scarf, #66839b) }
 .arc.held .edge, .arc:focus-visible .edge { stroke: var(--ink) }
 .held { filter: drop-shadow(0 5px 8px #17324a88) }
+.arc.hinted .edge { stroke: var(--hint) }
+.hinted { filter: drop-shadow(0 0 14px #ffb92e) }
 
 circle { fill: var(--scarf, #66839b) }
 

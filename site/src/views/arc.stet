@@ -17,6 +17,7 @@ pub view Arc(layout: Layout, arc: Size) {
     id="arc-{arc + 1}"
     class="arc owner-{marker.owner?.name else "nobody"}"
     class.held={hand.held_arc == arc}
+    class.hinted={game.hinted is some(:give(hinted, _)) and hinted == arc}
     role="button"
     tabindex="0"
     aria-label={describe(hand.shown, arc)}

@@ -2,9 +2,10 @@
 import ../art/egg { Egg }
 import ../art/pebble { Pebble }
 import ../rules/layout { Layout, polar }
+import ../state/game
 import ../state/hand
 import ./arc { Arc }
-import ./marker { CutMarker, FreeGaps }
+import ./marker { CutMarker, FreeGaps, HintedGap }
 
 live division = hand.shown
 live layout = Layout { pebble_count: @division.ring.pebbles.size }
@@ -21,11 +22,12 @@ pub view Board() {
       aria-label="Leave the arc in the nest"
       on.click={hand.give_to(none)}
     >
-      <Egg/>
+      <Egg is_hatched={game.is_won}/>
     </g>
     for arc in 0..@division.markers.size { <Arc layout={@layout} arc={arc}/> }
     <Pebbles/>
     <FreeGaps layout={@layout}/>
+    <HintedGap layout={@layout}/>
     for at, marker in @division.markers key at {
       <CutMarker layout={@layout} marker={at} gap={marker.gap}/>
     }

@@ -1,9 +1,10 @@
 // The penguins who stand round the nest, with what each one has and says.
 import ../art/pebble { PebbleIcon }
 import ../art/penguin { Portrait }
-import ../rules/fairness { held, is_fair }
+import ../rules/fairness { held }
 import ../rules/ring { Color, Penguin }
 import ../rules/squawk { mood_of, remark_of }
+import ../state/game
 import ../state/hand
 
 live division = hand.shown
@@ -24,7 +25,7 @@ view Claimant(penguin: Penguin) {
     <p class="remark remark-{@mood.name}" aria-live="polite">{@remark}</p>
     <div class="figure">
       // The key replays the penguin's flapping whenever it has something new to say.
-      <Portrait key={@remark} penguin={penguin} mood={@mood} is_dancing={is_fair(@division)}/>
+      <Portrait key={@remark} penguin={penguin} mood={@mood} is_dancing={game.is_won}/>
       <span class="name">{penguin.label}</span>
     </div>
     <div class="tallies">

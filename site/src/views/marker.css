@@ -19,7 +19,21 @@ text {
 .dot { fill: #1c7cb5; stroke: #fff; stroke-width: 3 }
 .gap:hover .dot { scale: 1.5 }
 
+.hinted .reach, .glow { r: 36px; fill: #ffc64a; opacity: 0.6 }
+.hinted-gap { cursor: pointer }
+.hinted-gap text { fill: var(--hint) }
+
+.hinted-gap path, .outline {
+  fill: var(--paper);
+  stroke: var(--hint);
+  stroke-width: 4;
+  stroke-dasharray: 7 5.5;
+}
+
+@keyframes pulse { to { scale: 1.3; opacity: 0.25 } }
+
 @media (prefers-reduced-motion: no-preference) {
   .marker, text { transition: rotate 0.14s ease-out }
+  .glow { animation: pulse 0.8s infinite alternate }
   .knob, .dot { transition: scale 0.14s }
 }

@@ -26,6 +26,7 @@ pub view CutMarker(layout: Layout, marker: Size, gap: Size) {
     id="marker-{marker + 1}"
     class="marker"
     class.held={@is_held}
+    class.hinted={game.hinted is some(:move(hinted, _)) and hinted == marker}
     style.rotate="{@angle}deg"
     role="slider"
     tabindex="0"
@@ -68,4 +69,31 @@ pub view FreeGaps(layout: Layout) {
       <circle class="dot" r="9"/>
     </g>
   }
+}
+
+// The glowing gap that a hint points to. Pressing it makes the move.
+pub view HintedGap(layout: Layout) {
+  some(:move(marker, gap)) = game.hinted else return
+  angle = layout.gap_angle(gap)
+
+  <g
+    class="hinted-gap"
+    transform="rotate({angle}) translate(0 {-layout.knob_radius()})"
+    role="button"
+    tabindex="0"
+    aria-label="Move marker {marker + 1} before pebble {gap + 1}"
+    on.click={follow_hint(marker, gap)}
+    on.keydown.enter={follow_hint(marker, gap)}
+    on.keydown.space.prevent={follow_hint(marker, gap)}
+  >
+    <circle class="glow" r="38"/>
+    <path d="M 0 25 V {layout.band_width() + 46.0}"/>
+    <circle class="outline" r="24"/>
+    <text transform="rotate({-angle})">"{marker + 1}"</text>
+  </g>
+}
+
+fn follow_hint(marker: Size, gap: Size) {
+  game.play(:move(marker, gap))
+  Window.focus("marker-{marker + 1}")
 }

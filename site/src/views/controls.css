@@ -1,0 +1,19 @@
+.controls {
+  display: flex;
+  align-items: center;
+  gap: 6px 16px;
+  justify-self: center;
+  width: min(100%, 1040px);
+  min-height: 64px;
+  padding: 8px 12px 8px 22px;
+  border: 2px solid transparent;
+  border-radius: 22px;
+  background: var(--paper);
+  box-shadow: 0 4px 16px #17324a1c;
+}
+
+#advice { flex: 1; margin: 0; font-size: 1rem; line-height: 1.3 }
+.buttons { display: flex; gap: 4px; outline: none }
+
+.won { border-color: #47ab62; background: light-dark(#effbef, #163a2c) }
+.won #advice { font-weight: 700 }

@@ -1,0 +1,52 @@
+// The bar under the nest, which says what to do next and has the game's buttons.
+import icons { Icon }
+import ../rules/round { Step }
+import ../rules/squawk { list_colors }
+import ../state/game
+import ../state/hand
+
+live division = game.round.division
+
+pub view Controls() {
+  <div class="controls" class.won={game.is_won}>
+    <p id="advice" role="status">{advice()}</p>
+    <div class="buttons" tabindex="-1">
+      <button class="ghost" disabled={not game.can_undo} on.click={game.undo()}>
+        <Icon name={icons.undo_2}/><span>"Undo"</span>
+      </button>
+      <button class="ghost" disabled={not game.can_redo} on.click={game.redo()}>
+        <Icon name={icons.redo_2}/><span>"Redo"</span>
+      </button>
+      <button class="ghost" disabled={not game.can_undo} on.click={game.start_over()}>
+        <Icon name={icons.rotate_ccw}/><span>"Start over"</span>
+      </button>
+      if not game.is_won {
+        <button on.click={game.ask_for_hint()}><Icon name={icons.lightbulb}/>"Hint"</button>
+      }
+    </div>
+  </div>
+}
+
+fn advice() -> Text {
+  if game.is_won {
+    return "Truce! Everyone has {list_colors(color => @division.ring.share(color))}."
+  }
+
+  if game.hinted is some(step) { return "Hint: {describe(step)}." }
+
+  match hand.held {
+    some(:marker(marker)) => "Choose a gap for marker {marker + 1}."
+    some(:arc(_)) => "Give this arc to a penguin, or to the egg to leave it in the nest."
+    none if @division.markers.all(marker => marker.owner is not none) =>
+      "It’s all handed out, but not fairly. Keep sliding the markers, or swap some arcs."
+    none => "Slide the markers round the ring, then drag each arc to a penguin."
+  }
+}
+
+fn describe(step: Step) -> Text {
+  match step {
+    :move(marker, _) => "move marker {marker + 1} to the glowing gap"
+    :give(arc, owner) =>
+      "your cuts will work. Give the arc after marker {arc + 1} to {owner?.label else "nobody"}"
+  }
+}

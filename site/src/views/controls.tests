@@ -1,0 +1,67 @@
+import test_tabs { BrowserTab, css, open_tab }
+import ../gestures { gaps, give_arc, owners, place_marker, pull_marker }
+
+with test_tabs
+
+// The first ring is six red pebbles and then four blue, so it has to be cut at gaps 3 and 8.
+
+fn advice_in(tab: BrowserTab) -> Text { tab.texts(css("#advice")).join("") }
+
+test "the egg hatches when the division is fair, and not when it's merely all handed out" {
+  tab = open_tab("/")
+  give_arc(tab, 1, "Pip")
+  give_arc(tab, 2, "Mabel")
+  expect advice_in(tab).starts_with("It’s all handed out, but not fairly.")
+  expect tab.count(css(".chick")) == 0
+
+  place_marker(tab, 1, 8)
+  expect advice_in(tab) == "Truce! Everyone has 3 red and 2 blue."
+  expect tab.count(css(".chick")) == 1 and tab.count(css(".dancing")) == 2
+}
+
+test "the hints lead to a truce, and each goes away once something is played" {
+  tab = open_tab("/")
+  tab.click("Hint")
+  expect advice_in(tab) == "Hint: move marker 1 to the glowing gap."
+  expect tab.attribute(css(".hinted-gap"), "transform") == "rotate(288) translate(0 -300)"
+  expect tab.attribute(css(".marker.hinted"), "id") == "marker-1"
+  tab.click(css(".hinted-gap text"))
+  expect gaps(tab) == [8, 3] and tab.count(css(".hinted, .hinted-gap")) == 0
+
+  give_arc(tab, 1, "Mabel")
+  tab.press("h")
+  expect advice_in(tab) == "Hint: your cuts will work. Give the arc after marker 2 to Pip."
+  expect tab.attribute(css(".arc.hinted"), "id") == "arc-2"
+}
+
+test "Undo and Redo go a step at a time, and Start over can be undone too" {
+  tab = open_tab("/")
+  place_marker(tab, 1, 6)
+  give_arc(tab, 1, "Pip")
+  tab.click("Start over")
+  expect (gaps(tab), owners(tab)) == ([0, 3], "??")
+  tab.click("Undo")
+  expect (gaps(tab), owners(tab)) == ([6, 3], "P?")
+  tab.press("ctrl+z")
+  expect (gaps(tab), owners(tab)) == ([6, 3], "??")
+  tab.click("Redo")
+  expect owners(tab) == "P?"
+}
+
+test "a marker that's dragged back to where it was leaves nothing to undo" {
+  tab = open_tab("/")
+  pull_marker(tab, 1, 0.0, 290.0)
+  tab.point_at(css("#board"), 0.0, -290.0)
+  tab.pointer_up()
+  expect tab.is_disabled("Undo")
+}
+
+test "an undo in the middle of a drag ends the drag" {
+  tab = open_tab("/")
+  place_marker(tab, 2, 2)
+  pull_marker(tab, 1, 0.0, 290.0)
+  tab.press("ctrl+z")
+  tab.point_at(css("#board"), -290.0, 0.0)
+  tab.pointer_up()
+  expect gaps(tab) == [0, 3]
+}
