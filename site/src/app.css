@@ -9,8 +9,6 @@
   background: linear-gradient(var(--snow) 40%, var(--snow-shade));
 }
 
-h1 { margin: 0; font-size: 1.3rem }
-
 main {
   display: grid;
   grid-template: 1fr auto / minmax(0, 1fr);

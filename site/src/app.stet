@@ -1,3 +1,5 @@
+import site
+import widgets/toasts
 import ./art/scenery { Scenery }
 import ./state/game
 import ./state/keys
@@ -5,13 +7,15 @@ import ./views/arc { CarriedArc }
 import ./views/board { Board }
 import ./views/controls { Controls }
 import ./views/flock { Flock }
+import ./views/heading { Heading }
+
+// This lets the page be served from any folder.
+const config = site.Config { base: "./" }
 
 view Page() {
   <div class="page" on.keydown={keys.press(event)}>
     <Scenery/>
-    <header>
-      <h1>"The Penguins’ Pebble Truce"</h1>
-    </header>
+    <Heading/>
     <main>
       <div class="colony" class.crowded={game.round.division.ring.flock_size > 2}>
         <div class="nest"><Board/></div>
@@ -20,5 +24,6 @@ view Page() {
       <Controls/>
     </main>
     <CarriedArc/>
+    <toasts.ToastList/>
   </div>
 }

@@ -1,4 +1,5 @@
 import test_tabs { css, open_tab }
+import ./gestures { gaps, owners, pull_marker, win_first_nest }
 
 with test_tabs
 
@@ -20,4 +21,49 @@ test "each penguin starts with empty slots for its share, and squawks for all of
   expect tab.count(css("#penguin-pip .tally-red .slot")) == 3
   expect tab.count(css("#penguin-pip .tally-blue .slot")) == 2
   expect tab.count(css(".slot.filled")) == 0
+}
+
+test "a truce leads to the next nest, which starts afresh, and Back returns" {
+  tab = open_tab("/")
+  expect not tab.is_visible("Next nest")
+  win_first_nest(tab)
+  tab.click("Next nest")
+  expect tab.texts(css("h2")) == ["Nest 2: Fool’s Gold"]
+  expect owners(tab) == "??" and tab.is_disabled("Undo")
+  tab.back()
+  expect tab.texts(css("h2")) == ["Nest 1: First Thaw"]
+}
+
+test "a link's ring is solved for its allowance, and gets that many markers" {
+  tab = open_tab("/?ring=rrrbbbyyy&penguins=3")
+  expect tab.texts(css("h2")) == ["A Homemade Nest"]
+  expect tab.texts(css("#goal")) == ["Share every color equally among 3 penguins with 6 cuts"]
+  expect tab.count(css(".marker")) == 6
+  expect tab.texts(css(".name")) == ["Pip", "Mabel", "Gus"]
+  expect tab.count(css(".toast")) == 0
+}
+
+test "a link that can't be played says so, and opens a nest that can" {
+  tab = open_tab(
+    each(
+      "/?ring=rrrb&penguins=2",
+      "/?ring=rrbb",
+      "/?ring=rr&penguins=0",
+      "/?ring=rrrrbbbbyyyy&penguins=4",
+    )
+  )
+  expect tab.has_text(css(".toast"), "That link has no ring that can be shared in up to 8 cuts")
+  expect tab.texts(css("h2")) == ["Nest 1: First Thaw"]
+}
+
+test "going Back in the middle of a drag ends the drag" {
+  tab = open_tab("/")
+  win_first_nest(tab)
+  tab.click("Next nest")
+
+  // This is gap 13, which the first nest hasn't got.
+  pull_marker(tab, 2, -125.0, -260.0)
+  tab.back()
+  tab.pointer_up()
+  expect gaps(tab) == [0, 3]
 }

@@ -39,3 +39,9 @@ pub fn carry_arc(tab: BrowserTab, arc: Int, selector: Str) {
   tab.pointer_down()
   tab.point_at(css(selector), 40.0, 20.0)
 }
+
+pub fn win_first_nest(tab: BrowserTab) {
+  place_marker(tab, 1, 8)
+  give_arc(tab, 1, "Pip")
+  give_arc(tab, 2, "Mabel")
+}

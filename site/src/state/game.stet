@@ -2,12 +2,11 @@
 import extra/undo { History }
 import ../rules/fairness { is_fair }
 import ../rules/hint { hint_for }
-import ../rules/puzzle { Puzzle }
-import ../rules/ring { Ring }
 import ../rules/round { Round, Step }
+import ./address
 import ./hand
 
-pub var round = first_round()
+pub var round = Round(address.wanted_puzzle)
 
 var history = History<Round>.new()
 var wants_hint = false
@@ -19,9 +18,12 @@ pub live can_redo = @history.can_redo()
 // The hint is worked out from the round, so it can't be left over from an earlier one.
 pub live hinted: Step? = if @wants_hint { hint_for(@round)?.step } else { none }
 
-fn first_round() -> Round {
-  ring = Ring.parse("rrrrrrbbbb", 2) else never
-  Round(Puzzle.solve(ring) else never)
+task follow_address {
+  restart on address.wanted_puzzle.ring
+
+  clear_the_table()
+  @history.clear()
+  @round = Round(address.wanted_puzzle)
 }
 
 pub fn play(step: Step) { change_to(@round.after(step)) }

@@ -1,7 +1,9 @@
 // The bar under the nest, which says what to do next and has the game's buttons.
 import icons { Icon }
+import ../rules/nests
 import ../rules/round { Step }
 import ../rules/squawk { list_colors }
+import ../state/address
 import ../state/game
 import ../state/hand
 
@@ -22,6 +24,10 @@ pub view Controls() {
       </button>
       if not game.is_won {
         <button on.click={game.ask_for_hint()}><Icon name={icons.lightbulb}/>"Hint"</button>
+      } else if nests.following(@division.ring) is some(next) {
+        <a class="button primary" href={address.link_to(next.ring)}>
+          "Next nest"<Icon name={icons.arrow_right}/>
+        </a>
       }
     </div>
   </div>

@@ -1,0 +1,35 @@
+// The page's address names the ring that's being played, so any ring can be sent as a link.
+import router
+import widgets/toasts
+import ../rules/nests
+import ../rules/puzzle { Puzzle, max_cuts }
+import ../rules/ring { FlockSize, Ring }
+
+live letters = router.query("ring")
+live flock_size = router.query("penguins")
+live linked_puzzle = solve_link(@letters, @flock_size)
+
+pub live wanted_puzzle = @linked_puzzle else opening_puzzle()
+
+pub fn link_to(ring: Ring) -> Href { "?ring={ring.letters()}&penguins={ring.flock_size}" }
+
+fn solve_link(ring_text: Text?, flock_text: Text?) -> Puzzle? {
+  penguins = try FlockSize.of(try flock_text?.to_int())
+  Puzzle.solve(try Ring.parse(try ring_text, penguins))
+}
+
+fn opening_puzzle() -> Puzzle {
+  Puzzle.solve(nests.all[0].ring) else panic("every nest can be solved")
+}
+
+task explain_bad_link {
+  restart on @letters, @flock_size
+
+  if @letters is not none and @linked_puzzle is none {
+    toasts.show(
+      "That link has no ring that can be shared in up to {max_cuts} cuts, so here’s another.",
+      kind: :warning,
+      duration: 10s,
+    )
+  }
+}

@@ -1,0 +1,22 @@
+header {
+  display: grid;
+  grid-template-columns: 1fr auto 1fr;
+  align-items: start;
+  gap: 6px 16px;
+  margin-bottom: 8px;
+}
+
+h1, h2, p { margin: 0 }
+h1 { font-size: 0.85rem; line-height: 1.15 }
+h1 span { display: block; font-size: 1.7em; white-space: nowrap }
+hgroup { text-align: center }
+h2 { font-size: 1.45rem }
+#goal { margin-top: 4px; color: var(--ink); font-size: 1rem }
+
+strong {
+  padding: 2px 10px;
+  border-radius: 1em;
+  background: #14557c;
+  color: #fff;
+  white-space: nowrap;
+}
