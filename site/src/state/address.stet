@@ -4,6 +4,10 @@ import widgets/toasts
 import ../rules/nests
 import ../rules/puzzle { Puzzle, max_cuts }
 import ../rules/ring { FlockSize, Ring }
+import ./progress
+
+// This is chosen once, as the page loads, so that settling the nest doesn't whisk it away.
+var opening_nest = progress.first_disputed else nests.all[0]
 
 live letters = router.query("ring")
 live flock_size = router.query("penguins")
@@ -19,7 +23,7 @@ fn solve_link(ring_text: Text?, flock_text: Text?) -> Puzzle? {
 }
 
 fn opening_puzzle() -> Puzzle {
-  Puzzle.solve(nests.all[0].ring) else panic("every nest can be solved")
+  Puzzle.solve(@opening_nest.ring) else panic("every nest can be solved")
 }
 
 task explain_bad_link {

@@ -5,11 +5,13 @@ import ../rules/hint { hint_for }
 import ../rules/round { Round, Step }
 import ./address
 import ./hand
+import ./progress
 
 pub var round = Round(address.wanted_puzzle)
 
 var history = History<Round>.new()
 var wants_hint = false
+var had_hint = false
 
 pub live is_won = is_fair(@round.division)
 pub live can_undo = @history.can_undo()
@@ -22,6 +24,7 @@ task follow_address {
   restart on address.wanted_puzzle.ring
 
   clear_the_table()
+  @had_hint = false
   @history.clear()
   @round = Round(address.wanted_puzzle)
 }
@@ -43,6 +46,7 @@ pub fn redo() {
 pub fn ask_for_hint() {
   hand.let_go()
   @wants_hint = true
+  if not @is_won { @had_hint = true }
 }
 
 fn change_to(take next: Round) {
@@ -50,6 +54,7 @@ fn change_to(take next: Round) {
 
   clear_the_table()
   @history.record(replace(edit @round, next))
+  if @is_won { progress.record_truce(@round.puzzle.ring, @had_hint) }
 }
 
 fn clear_the_table() {

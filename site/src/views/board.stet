@@ -1,7 +1,7 @@
 // The nest: its pebbles, the arcs that they're cut into, and the markers between those.
 import ../art/egg { Egg }
-import ../art/pebble { Pebble }
-import ../rules/layout { Layout, polar }
+import ../art/rim { Rim }
+import ../rules/layout { Layout }
 import ../state/game
 import ../state/hand
 import ./arc { Arc }
@@ -25,23 +25,11 @@ pub view Board() {
       <Egg is_hatched={game.is_won}/>
     </g>
     for arc in 0..@division.markers.size { <Arc layout={@layout} arc={arc}/> }
-    <Pebbles/>
-    <FreeGaps layout={@layout}/>
+    <Rim pebbles={@division.ring.pebbles}/>
     <HintedGap layout={@layout}/>
+    <FreeGaps layout={@layout}/>
     for at, marker in @division.markers key at {
       <CutMarker layout={@layout} marker={at} gap={marker.gap}/>
     }
   </svg>
-}
-
-view Pebbles() {
-  <g class="pebbles" aria-hidden="true">
-    for at, color in @division.ring.pebbles key at {
-      center = polar(@layout.radius(), @layout.pebble_angle(at))
-      tilt = at * 37 % 50 - 25
-      <g transform="translate({center.text()}) rotate({tilt}) scale({@layout.band_width() / 128.0})">
-        <Pebble color={color}/>
-      </g>
-    }
-  </g>
 }

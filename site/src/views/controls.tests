@@ -34,6 +34,13 @@ test "the hints lead to a truce, and each goes away once something is played" {
   expect tab.attribute(css(".arc.hinted"), "id") == "arc-2"
 }
 
+test "a marker that's held goes where it's sent, even to a gap that glows for another" {
+  tab = open_tab("/")
+  tab.click("Hint")
+  place_marker(tab, 2, 8)
+  expect gaps(tab) == [0, 8]
+}
+
 test "Undo and Redo go a step at a time, and Start over can be undone too" {
   tab = open_tab("/")
   place_marker(tab, 1, 6)

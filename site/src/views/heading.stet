@@ -1,6 +1,7 @@
 // The top of the page, which names the nest and gives its allowance.
 import ../rules/nests
 import ../state/game
+import ./menu { Menu }
 
 live puzzle = game.round.puzzle
 
@@ -19,5 +20,6 @@ pub view Heading() {
         <strong>"{@puzzle.allowance} cuts"</strong>
       </p>
     </hgroup>
+    <Menu/>
   </header>
 }

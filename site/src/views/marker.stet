@@ -66,7 +66,7 @@ pub view FreeGaps(layout: Layout) {
       on.click={game.play(:move(marker, gap))}
     >
       <circle class="reach" r="34"/>
-      <circle class="dot" r="9"/>
+      if game.hinted != :move(marker, gap) { <circle class="dot" r="9"/> }
     </g>
   }
 }

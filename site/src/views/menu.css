@@ -1,0 +1,3 @@
+nav { display: flex; justify-content: end; gap: 6px }
+button { background: var(--paper); color: var(--ink) }
+button:hover { background: var(--snow) }
