@@ -6,6 +6,7 @@ import ../rules/squawk { list_colors }
 import ../state/address
 import ../state/game
 import ../state/hand
+import ./menu
 
 live division = game.round.division
 
@@ -28,6 +29,8 @@ pub view Controls() {
         <a class="button primary" href={address.link_to(next.ring)}>
           "Next nest"<Icon name={icons.arrow_right}/>
         </a>
+      } else {
+        <button class="primary" on.click={menu.open_builder()}>"Build a nest"</button>
       }
     </div>
   </div>

@@ -1,0 +1,48 @@
+import test_tabs { css, open_tab }
+
+with test_tabs
+
+test "a ring is built, solved as it changes, and played" {
+  tab = open_tab("/")
+  tab.click("Build")
+  for color in ["red", "red", "red", "blue", "blue", "gold"] { tab.click("Fewer {color}") }
+  expect tab.texts(css(".share")) == ["1", "1", "1", "0", "0"]
+  expect tab.texts(css("#verdict")) == ["This ring takes 4 cuts"]
+
+  // This turns rrbbyy into rybbry, whose halves are alike.
+  tab.click("Pebble 2, red")
+  tab.click("Pebble 5, gold")
+  expect tab.texts(css("#verdict")) == ["This ring takes 2 cuts"]
+
+  tab.click("Play this ring")
+  expect tab.address() == "/?ring=rybbry&penguins=2"
+  expect tab.count(css("dialog")) == 0 and tab.count(css("#board .pebble")) == 6
+}
+
+test "a ring that takes too many cuts can't be played" {
+  tab = open_tab("/")
+  tab.click("Build")
+  for color in ["blue", "blue", "blue", "gold", "gold"] { tab.click("Fewer {color}") }
+  tab.click("4 penguins")
+  for color in ["blue", "gold", "green"] { tab.click("More {color}") }
+  expect tab.texts(css("#verdict b")) == ["over 8 cuts"] and tab.is_disabled("Play this ring")
+  expect tab.texts(css("#room"))[0].starts_with("28 pebbles") and tab.is_disabled("More black")
+}
+
+test "a swap that's half done is forgotten when the ring changes" {
+  tab = open_tab("/")
+  tab.click("Build")
+  tab.click("Pebble 18, red")
+  tab.click("Fewer red")
+  tab.click("Pebble 1, red")
+  expect tab.attribute("Pebble 1, red", "aria-pressed") == "true"
+}
+
+test "Shuffle changes the order, and keeps the shares" {
+  tab = open_tab("/")
+  tab.click("Build")
+  tab.click("Shuffle")
+  expect tab.texts(css(".share")) == ["4", "3", "2", "0", "0"]
+  tab.click("Play this ring")
+  expect tab.address().starts_with("/?ring=") and not tab.address().contains("rrrbbrbyyrbyrbbyrr")
+}
