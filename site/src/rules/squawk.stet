@@ -2,6 +2,7 @@
 import ./division { Division }
 import ./fairness { held, is_fair }
 import ./ring { Color, Penguin }
+import ./round { Round, Step }
 
 pub type Mood = short | overloaded | content
 
@@ -55,4 +56,15 @@ pub fn list_colors(count_of: fn(Color) -> Int) -> Text {
 
   last = parts.pop() else return "nothing"
   if parts.is_empty() { last } else { "{parts.join(", ")} and {last}" }
+}
+
+// The penguin who speaks up after a step: whoever was given the arc, or else one whose mood
+// changed.
+pub fn speaker(before: Round, step: Step) -> Penguin? {
+  if step is :give(_, some(owner)) { return owner }
+
+  after = before.after(step)
+  before.puzzle.ring.flock().first_where(penguin => {
+    mood_of(before.division, penguin) != mood_of(after.division, penguin)
+  })
 }

@@ -1,4 +1,4 @@
-import ./samples { divided }
+import ./samples { divided, puzzle_of }
 
 test "a penguin names every color that it's short of, and by how many" {
   division = divided("rrrrbbyy", 2, [(0, none), (3, :mabel)])
@@ -15,4 +15,12 @@ test "a penguin with its share is content, whatever the others have" {
   division = divided("rrrrbb", 2, [(2, :pip), (5, none)])
   expect remark_of(division, :pip) == "That’s just my share!"
   expect mood_of(division, :mabel) == :short
+}
+
+test "a penguin speaks up when it's given an arc, or when a move changes its mood" {
+  // Mabel has the first three pebbles, and then all but the last.
+  round = Round(puzzle_of("rrrrrrbbbb", 2)).after(:give(0, :mabel))
+  expect speaker(round, :move(1, 9)) == :mabel
+  expect speaker(round, :move(1, 4)) is none
+  expect speaker(round, :give(1, :pip)) == :pip
 }

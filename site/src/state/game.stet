@@ -2,10 +2,13 @@
 import extra/undo { History }
 import ../rules/fairness { is_fair }
 import ../rules/hint { hint_for }
+import ../rules/ring { Penguin }
 import ../rules/round { Round, Step }
+import ../rules/squawk { mood_of, speaker }
 import ./address
 import ./hand
 import ./progress
+import ./sound
 
 pub var round = Round(address.wanted_puzzle)
 
@@ -29,7 +32,11 @@ task follow_address {
   @round = Round(address.wanted_puzzle)
 }
 
-pub fn play(step: Step) { change_to(@round.after(step)) }
+pub fn play(step: Step) {
+  penguin = speaker(@round, step)
+  change_to(@round.after(step))
+  make_noise(penguin)
+}
 
 pub fn start_over() { change_to(Round(@round.puzzle)) }
 
@@ -60,4 +67,15 @@ fn change_to(take next: Round) {
 fn clear_the_table() {
   hand.let_go()
   @wants_hint = false
+}
+
+fn make_noise(speaking: Penguin?) {
+  if @is_won { return sound.fanfare() }
+
+  penguin = speaking else return sound.clack()
+  match mood_of(@round.division, penguin) {
+    :short => sound.squawk(penguin)
+    :overloaded => sound.clack()
+    :content => sound.chirp(penguin)
+  }
 }

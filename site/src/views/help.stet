@@ -1,0 +1,36 @@
+import widgets/shortcuts
+import ../state/keys
+import ./panel { Panel }
+
+pub view Help(on.close) {
+  <Panel title="How to play" on.close={on.close()}>
+    <p>
+      "The penguins are tired of robbing each other, and have agreed to divide one nest’s rim. "
+      "Each must get the same number of every color, and the pebbles have to stay in order."
+    </p>
+    <ol>
+      <li>
+        <b>"Slide the markers"</b> " round the ring to cut it into arcs. You have just enough."
+      </li>
+      <li>
+        <b>"Drag each arc to a penguin,"</b>
+        " who may take several. The egg takes an arc back. If you’d rather not drag, tap a marker "
+        "or an arc, and then where it should go."
+      </li>
+      <li><b>"Listen to the squawks,"</b> " and keep adjusting until there are none."</li>
+    </ol>
+    <p>"A hint shows one step toward the fair division that’s closest to yours."</p>
+    <h4>"With a keyboard"</h4>
+    <p>
+      "Tab to a marker, and move it with the arrow keys. Tab to an arc, and press a penguin’s "
+      "initial to give it away, or Backspace to take it back."
+    </p>
+    <shortcuts.Sheet commands={keys.commands}/>
+    <h4>"Why so few cuts?"</h4>
+    <p>
+      "In 1987, Noga Alon proved that however long a necklace is, thieves can share it fairly with "
+      "(thieves − 1) × colors cuts, once it’s unclasped. The page searches each ring for the very "
+      "fewest, and that’s your allowance."
+    </p>
+  </Panel>
+}
