@@ -1,5 +1,5 @@
 import test_tabs { css, open_tab }
-import ./gestures { gaps, owners, pull_marker, win_first_nest }
+import ./gestures { arc_tag, gaps, owners, pull_marker, win_first_nest }
 
 with test_tabs
 
@@ -66,4 +66,18 @@ test "going Back in the middle of a drag ends the drag" {
   tab.back()
   tab.pointer_up()
   expect gaps(tab) == [0, 3]
+}
+
+test "the largest nest fits a phone, where a finger can give away an arc" {
+  tab = open_tab("/?ring=rryryyyrbryybryrbrrbbrbybrrb&penguins=4")
+  tab.resize(360, 780)
+  expect not tab.overflows_horizontally(css("main"))
+  for box in tab.bounding_boxes(css("nav, #board, .claimant, .controls")) {
+    expect box.x + box.width <= 360.0 and box.y + box.height <= 780.0
+  }
+
+  tab.finger_down(arc_tag(1), 3.0, 6.0)
+  tab.finger_move(css("#penguin-tilly"), 40.0, 100.0)
+  tab.finger_up()
+  expect owners(tab) == "T??????"
 }

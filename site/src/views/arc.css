@@ -1,6 +1,9 @@
 .arc { cursor: grab; outline: none }
 path { fill: none; stroke-linecap: round; transition: stroke 0.2s }
 
+/* This gives a finger more to hit than what's drawn. */
+.reach { stroke: transparent; stroke-linecap: butt }
+
 .edge { stroke: var(--scarf, light-dark(#c2d3e0, #8fa6bf)) }
 .band { stroke: color-mix(in srgb, var(--scarf, #d3e0ea) 36%, light-dark(#fff, #b4c6d9)) }
 .arc:hover .edge { stroke: var(--scarf, #66839b) }

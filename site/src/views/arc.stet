@@ -26,6 +26,7 @@ pub view Arc(layout: Layout, arc: Size) {
     on.click={hand.tap(:arc(arc))}
     on.keydown={press_key(arc, event)}
   >
+    <path class="reach" d={path} stroke-width={layout.band_width() + 50.0}/>
     <path class="edge" d={path} stroke-width={layout.band_width()}/>
     <path class="band" d={path} stroke-width={layout.band_width() - 8.0}/>
     <g class="tag" transform="translate({tag_center.text()})">

@@ -17,3 +17,10 @@
 
 .won { border-color: #47ab62; background: light-dark(#effbef, #163a2c) }
 .won #advice { font-weight: 700 }
+
+@media (width <= 860px) {
+  .controls { flex-direction: column; gap: 2px; padding: 6px 8px }
+  #advice { flex: none; align-content: center; min-height: 2.6em; font-size: 0.85rem; text-align: center }
+  .buttons { flex-wrap: wrap; justify-content: center; gap: 0 }
+  .buttons > * { padding-inline: 8px; font-size: 0.8rem }
+}

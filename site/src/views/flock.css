@@ -1,5 +1,5 @@
 .claimant {
-  --slot: 27px;
+  --slot: clamp(24px, 4.2dvh, 36px);
   position: relative;
   display: grid;
   grid-template-columns: minmax(0, 1fr);
@@ -69,13 +69,16 @@
   border-radius: 50%;
 }
 
-.slot :global(svg) { opacity: 0.5; scale: 0.55; transition: scale 0.2s, opacity 0.2s }
+.slot :global(svg) { opacity: 0.65; scale: 0.55; transition: scale 0.2s, opacity 0.2s }
 .filled { border-color: transparent }
 .filled :global(svg) { opacity: 1; scale: 1.2 }
 .extra { width: 1.7em; color: light-dark(#b3331f, #ffb4a8); font-size: calc(var(--slot) * 0.58) }
 
-/* Where two penguins share a side, their tallies go beside them. */
-@media (width > 760px) {
+@media (width > 860px) {
+  /* A penguin with a side to itself stands halfway down it. */
+  .claimant:nth-of-type(-n + 2):nth-last-of-type(-n + 2) { grid-row: span 2 }
+
+  /* Where two share a side, their tallies go beside them. */
   :global(.crowded) .claimant { --tail: 22%; --slot: 24px; grid-template-columns: 1fr 1fr }
   :global(.crowded) .figure { width: min(100%, 17dvh) }
 }
@@ -95,4 +98,17 @@
 .drop-target:hover, .drop-target.aimed-at {
   border-style: solid;
   background: color-mix(in srgb, var(--scarf) 12%, transparent);
+}
+
+@media (width <= 860px) {
+  .claimant { --slot: 18px; flex: 1 1 0; grid-template-rows: 1fr; min-width: 0; gap: 6px 2px; padding: 3px }
+  .remark { min-height: 4.9em; padding-inline: 0.3em; font-size: 0.8rem }
+  .figure { width: min(100%, max(84px, 12vw)) }
+  .name { padding: 0 8px; font-size: 0.8rem }
+  .tallies { gap: 1px }
+
+  :global(.colony:not(.crowded)) .claimant { --tail: 22%; grid-template-columns: 1fr 1fr }
+  :global(.crowded) .claimant { --slot: 16px }
+  :global(.crowded) .remark { min-height: 6.2em; font-size: 0.72rem }
+  :global(.crowded) .figure { width: max(58px, 12vw) }
 }

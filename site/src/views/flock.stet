@@ -22,7 +22,7 @@ view Claimant(penguin: Penguin) {
     class="claimant owner-{penguin.name}"
     aria-label={penguin.label}
   >
-    <p class="remark remark-{@mood.name}" aria-live="polite">{@remark}</p>
+    <p class="remark remark-{@mood.name}" aria-live="polite">{keep_counts_together(@remark)}</p>
     <div class="figure">
       // The key replays the penguin's flapping whenever it has something new to say.
       <Portrait key={@remark} penguin={penguin} mood={@mood} is_dancing={game.is_won}/>
@@ -46,6 +46,16 @@ view Claimant(penguin: Penguin) {
       ></button>
     }
   </section>
+}
+
+// A no-break space stops a line from ending in the middle of "2 red".
+fn keep_counts_together(words: Str) -> Text {
+  var joined: Text = words
+  for color in Color.all {
+    joined = joined.replace(" {color.name}", "\u{a0}{color.name}")
+  }
+
+  joined
 }
 
 // A slot for each pebble that a penguin is owed, and a count of any extras.

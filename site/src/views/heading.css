@@ -20,3 +20,12 @@ strong {
   color: #fff;
   white-space: nowrap;
 }
+
+@media (width <= 1000px) {
+  header { grid-template-columns: 1fr auto; margin-bottom: 4px }
+  hgroup { grid-area: 2 / 1 / auto / -1 }
+  h1 { font-size: 0.7rem }
+  h2 { font-size: 1.05rem }
+  #goal { margin-top: 2px; font-size: 0.8rem }
+  strong { padding: 1px 7px }
+}
