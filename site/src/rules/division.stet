@@ -100,6 +100,14 @@ pub fn Division.owners(self) -> List<Penguin?> {
 
 // Each pebble's color, and who has it.
 pub fn Division.handout(self) -> List<(Color, Penguin?)> {
+  // A pebble goes to the owner of the arc that it lies in.
+  claim result.size == @ring.pebbles.size
+  claim every pebble, color in @ring.pebbles {
+    every arc, marker in @markers {
+      if @arc_has(arc, pebble) { result[pebble] == (color, marker.owner) }
+    }
+  }
+
   owners = @owners()
   List.filled_by(owners.size, pebble => (@ring.pebbles[pebble], owners[pebble]))
 }

@@ -50,7 +50,11 @@ pub fn Ring.parse(letters: Str, flock_size: FlockSize) -> Ring? {
 
 pub fn Ring.letters(self) -> Text { @pebbles.map(color => "{color.letter}").join("") }
 
-pub fn Ring.flock(self) -> List<Penguin> { Penguin.all.filter(penguin => @is_shared_by(penguin)) }
+pub fn Ring.flock(self) -> List<Penguin> {
+  claim result.size == @flock_size
+
+  Penguin.all.filter(penguin => @is_shared_by(penguin))
+}
 
 pub fn Ring.is_shared_by(self, penguin: Penguin) -> Bool { Int(penguin) < @flock_size }
 
