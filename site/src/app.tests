@@ -81,3 +81,8 @@ test "the largest nest fits a phone, where a finger can give away an arc" {
   tab.finger_up()
   expect owners(tab) == "T??????"
 }
+
+test "nothing that's pressed at random breaks the page" {
+  set_time_limit(120s)
+  open_tab("/?ring=rrrbbbyyy&penguins=3").run_random_steps(80)
+}

@@ -9,4 +9,4 @@
 .mound-shade { fill: light-dark(#c3dbed, #1e324b) }
 .mound { fill: light-dark(#fff, #4d6a8c) }
 .hollow { fill: light-dark(#e4f0f9, #3a5575) }
-#egg { outline: none }
+#egg:not(:focus-visible) { outline: none }

@@ -18,9 +18,10 @@ pub view Board() {
     <g
       id="egg"
       role="button"
-      tabindex="-1"
+      tabindex={if hand.held_arc is none { -1 } else { 0 }}
       aria-label="Leave the arc in the nest"
       on.click={hand.give_to(none)}
+      on.keydown.enter={hand.give_to(none)}
     >
       <Egg is_hatched={game.is_won}/>
     </g>

@@ -48,6 +48,8 @@ fn advice() -> Text {
     some(:arc(_)) => "Give this arc to a penguin, or to the egg to leave it in the nest."
     none if @division.markers.all(marker => marker.owner is not none) =>
       "It’s all handed out, but not fairly. Keep sliding the markers, or swap some arcs."
+    none if @division.markers.size > @division.ring.flock_size =>
+      "Slide the markers, then drag each arc to a penguin. Someone will need more than one."
     none => "Slide the markers round the ring, then drag each arc to a penguin."
   }
 }

@@ -34,6 +34,24 @@ test "the hints lead to a truce, and each goes away once something is played" {
   expect tab.attribute(css(".arc.hinted"), "id") == "arc-2"
 }
 
+test "the hints settle the hardest nest" {
+  set_time_limit(120s)
+  tab = open_tab("/?ring=rryryyyrbryybryrbrrbbrbybrrb&penguins=4")
+  expect advice_in(tab).ends_with("Someone will need more than one.")
+  for _ in 0..14 {
+    tab.press("h")
+    words = advice_in(tab)
+    if words.starts_with("Hint: move") {
+      tab.press_in(css(".hinted-gap"), "enter")
+    } else if words.cut_text(" to ").1 is some(name) {
+      tab.press_in(css(".arc.hinted"), name.first_bytes(1).lower_ascii())
+    }
+  }
+
+  expect advice_in(tab) == "Truce! Everyone has 3 red, 2 blue and 2 gold."
+  expect tab.count(css(".slot.filled")) == 28 and tab.count(css(".marker")) == 7
+}
+
 test "a marker that's held goes where it's sent, even to a gap that glows for another" {
   tab = open_tab("/")
   tab.click("Hint")

@@ -63,7 +63,8 @@ pub view FreeGaps(layout: Layout) {
       role="button"
       tabindex="-1"
       aria-label="Cut before pebble {gap + 1}"
-      on.click={game.play(:move(marker, gap))}
+      on.click={send_marker(marker, gap)}
+      on.keydown.enter={send_marker(marker, gap)}
     >
       <circle class="reach" r="34"/>
       if game.hinted != :move(marker, gap) { <circle class="dot" r="9"/> }
@@ -82,9 +83,9 @@ pub view HintedGap(layout: Layout) {
     role="button"
     tabindex="0"
     aria-label="Move marker {marker + 1} before pebble {gap + 1}"
-    on.click={follow_hint(marker, gap)}
-    on.keydown.enter={follow_hint(marker, gap)}
-    on.keydown.space.prevent={follow_hint(marker, gap)}
+    on.click={send_marker(marker, gap)}
+    on.keydown.enter={send_marker(marker, gap)}
+    on.keydown.space.prevent={send_marker(marker, gap)}
   >
     <circle class="glow" r="38"/>
     <path d="M 0 25 V {layout.band_width() + 46.0}"/>
@@ -93,7 +94,8 @@ pub view HintedGap(layout: Layout) {
   </g>
 }
 
-fn follow_hint(marker: Size, gap: Size) {
+// The gap that was pressed goes away, so the marker takes the focus.
+fn send_marker(marker: Size, gap: Size) {
   game.play(:move(marker, gap))
   Window.focus("marker-{marker + 1}")
 }

@@ -59,3 +59,14 @@ test "the arrow keys move a marker across the top and over its neighbor" {
   for _ in 0..4 { tab.press("right") }
   expect gaps(tab) == [4, 3]
 }
+
+test "a second finger doesn't take over a drag" {
+  tab = open_tab("/")
+  tab.finger_down(css("#board"), 0.0, -300.0)
+  tab.finger_move(css("#board"), 0.0, 290.0)
+  tab.finger_down(css("#board"), 285.0, 93.0, finger: 2)
+  tab.finger_move(css("#board"), -285.0, 93.0, finger: 2)
+  tab.finger_up(finger: 2)
+  tab.finger_up()
+  expect gaps(tab) == [5, 3] and tab.count(css(".held")) == 0
+}

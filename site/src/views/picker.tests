@@ -1,5 +1,5 @@
 import test_tabs { css, open_tab }
-import ../gestures { win_first_nest }
+import ../gestures { gaps, place_marker, win_first_nest }
 
 with test_tabs
 
@@ -38,4 +38,13 @@ test "a hint in another nest costs no star, and nor does one after the star is w
   win_first_nest(tab)
   tab.click("Nests")
   expect tab.texts(css("#nest-1 .standing")) == ["★ No hints"]
+}
+
+test "a truce in one tab shows in another, and doesn't disturb its game" {
+  (first, second) = (open_tab("/"), open_tab("/"))
+  place_marker(second, 1, 6)
+  win_first_nest(first)
+  expect gaps(second) == [6, 3]
+  second.click("Nests")
+  expect second.texts(css("#nest-1 .standing")) == ["★ No hints"]
 }
