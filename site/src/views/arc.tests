@@ -72,3 +72,13 @@ test "an arc's band lies under just its own pebbles" {
   place_marker(tab, 1, 7)
   expect tab.attribute(css("#arc-1 .band"), "d") == "M -210.0 0.0 A 210 210 0 1 1 210.0 0.4"
 }
+
+test "an arc wears its owner's color and a tag at its middle, and the owner looks as it feels" {
+  tab = open_tab("/")
+  give_arc(tab, 2, "Mabel")
+  expect tab.attribute(css(".arc.owner-mabel"), "id") == "arc-2"
+  expect tab.attribute(css("#arc-2 .tag"), "transform") == "translate(-109.2 79.4)"
+  expect tab.name_of(css("#penguin-mabel .tally-blue")) == "4 of 2 blue"
+  expect tab.count(css("#penguin-mabel .mood-overloaded")) == 1
+  expect tab.count(css("#penguin-pip .mood-short")) == 1
+}
