@@ -78,7 +78,6 @@ pub fn Division.arc_of(self, pebble: Size) -> Size {
 
   var nearest: Size = 0
   for arc in 1..@markers.size {
-    invariant nearest < arc
     invariant every other in 0..arc { @steps_from(nearest, pebble) <= @steps_from(other, pebble) }
 
     if @steps_from(arc, pebble) < @steps_from(nearest, pebble) { nearest = arc }

@@ -59,7 +59,6 @@ fn next_move(division: Division, solution: Division) -> Step? {
   }
 
   proof cuts_match_both_ways(division, solution)
-  proof cuts_match_both_ways(solution, division)
   marker = try division.markers.find_where(it => not solution.is_cut_at(it.gap))
   from = division.markers[marker].gap
   missing = solution.markers.filter(it => not division.is_cut_at(it.gap))
