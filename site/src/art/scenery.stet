@@ -9,7 +9,7 @@ pub view Scenery() {
     <path class="aurora" d="M -50 120 C 200 20 380 160 640 90 S 1100 20 1300 90 S 1560 90 1680 30"/>
     <path
       class="stars"
-      d="M 90 96 h 0 M 250 78 h 0 M 470 40 h 0 M 560 92 h 0 M 700 22 h 0 M 930 34 h 0 M 1080 84 h 0 M 1420 92 h 0 M 1540 110 h 0"
+      d="M 90 96 h 0 M 250 78 h 0 M 470 40 h 0 M 560 92 h 0 M 330 22 h 0 M 1170 30 h 0 M 1080 84 h 0 M 1420 92 h 0 M 1540 110 h 0"
     />
     <circle class="sun" cx="1230" cy="140" r="36"/>
     <path
