@@ -26,11 +26,35 @@ spec fn has_cuts_of(a: Division, b: Division) -> Bool {
   every marker in b.markers { a.is_cut_at(marker.gap) }
 }
 
+// How many of the player's cuts a solution has too.
+spec fn cuts_kept(solution: Division, division: Division) -> Int {
+  division.markers.count(marker => solution.is_cut_at(marker.gap))
+}
+
+// How many of the player's arcs begin where one of a solution's does, and have the same owner.
+spec fn gifts_kept(solution: Division, division: Division) -> Int {
+  division.markers.count(marker => solution.markers.has(marker))
+}
+
 pub fn hint_for(round: Round) -> Hint? {
   claim (result is none) == is_fair(round.division)
   claim if result is some(hint) {
     is_solution(hint.solution, round.puzzle.ring, round.puzzle.allowance)
       and belongs_to(hint.solution, hint.step, round.division)
+  }
+
+  // No solution keeps more of the player's cuts, or as many cuts and more of the gifts.
+  claim if result is some(hint) {
+    every other in round.puzzle.solutions {
+      cuts_kept(other, round.division) < cuts_kept(hint.solution, round.division)
+        or (cuts_kept(other, round.division) == cuts_kept(hint.solution, round.division)
+          and gifts_kept(other, round.division) <= gifts_kept(hint.solution, round.division))
+    }
+  }
+
+  // A player whose cuts already work is never told to move a marker.
+  claim if any other in round.puzzle.solutions { has_cuts_of(other, round.division) } {
+    result?.step is not some(:move(_, _))
   }
 
   division = round.division

@@ -21,6 +21,13 @@ test "once the cuts are right, a hint goes along with the arcs that have been gi
   expect hint_for(cut.after(:give(0, :mabel)).after(:give(1, :pip))) is none
 }
 
+test "cuts that work are left alone, even if the gifts suit other cuts better" {
+  // The markers are at 0, 1, 3 and 5. Moving the first to 2 would make all three gifts right.
+  cut = Round(puzzle_of("rrbbyy", 2)).after(:move(3, 5)).after(:move(2, 3))
+  given = cut.after(:give(1, :mabel)).after(:give(2, :mabel)).after(:give(3, :pip))
+  expect hint_for(given)?.step == :give(0, :mabel)
+}
+
 test "from any muddle, the hints reach a truce, moving each marker and giving each arc at most once" (
   seed: u32,
   flock_size: FlockSize,
