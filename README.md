@@ -15,7 +15,9 @@ It's written in Stet, whose pages are experimental. It has only been tried in Ch
 
 - **Slide the markers** round the ring, and **drag each arc to a penguin**, who squawks about what
   it's short of. The egg takes an arc back, and hatches when the division is fair.
-- If a marker hops over another, the two arcs that it parted go to whoever had the longer.
+- If a marker hops over another, the two arcs that it parted go to whoever had the longer. If
+  they're equally long, they go to the owner of the one behind it, which is counterclockwise. An arc
+  that's still in the nest counts too, and then both stay there.
 - In place of a drag, tap a piece and then its destination. With a keyboard, the arrows move a
   marker, and a penguin's initial gives it an arc.
 - **Hint** shows one marker to move or, once the cuts will work, one arc to hand over.

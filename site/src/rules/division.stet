@@ -43,6 +43,11 @@ pub fn Division.next_free_gap(self, marker: Size, direction: Int) -> Size? {
 
 // How many pebbles lie between a marker and this position, going clockwise.
 fn Division.steps_from(self, marker: Size, position: Size) -> Int {
+  claim if position < @ring.pebbles.size {
+    0 <= result < @ring.pebbles.size
+      and (@markers[marker].gap + result) % @ring.pebbles.size == position
+  }
+
   gap = @markers[marker].gap
   if position >= gap { position - gap } else { position - gap + @ring.pebbles.size }
 }
@@ -92,9 +97,11 @@ pub fn Division.arc_colors(self, arc: Size) -> List<Color> {
   List.filled_by(@arc_length(arc), step => @ring.pebbles[(start + step) % @ring.pebbles.size])
 }
 
+fn Division.owner_of(self, pebble: Size) -> Penguin? { @markers[@arc_of(pebble)].owner }
+
 // Who has each pebble of the ring.
 pub fn Division.owners(self) -> List<Penguin?> {
-  List.filled_by(@ring.pebbles.size, pebble => @markers[@arc_of(pebble)].owner)
+  List.filled_by(@ring.pebbles.size, pebble => @owner_of(pebble))
 }
 
 // Each pebble's color, and who has it.
@@ -129,12 +136,36 @@ pub fn Division.given(self, arc: Size, owner: Penguin?) -> Division {
 
 // Moves a marker to a gap, unless that's taken. While it stays between its neighbors, the arcs on
 // either side just grow and shrink. If it hops over one, the two arcs that it parted are joined,
-// and go to whoever had the longer. Both halves of the arc where it lands stay with their owner.
+// and go to whoever had the longer, or in a tie, the one behind it. Both halves of the arc where it
+// lands stay with their owner.
 pub fn Division.moved(self, marker: Size, gap: Size) -> Division {
   require marker < @markers.size, gap < @ring.pebbles.size
   claim result.ring == @ring and result.markers.size == @markers.size
   claim if @is_cut_at(gap) { result == self } else { result.markers[marker].gap == gap }
   claim every other, it in @markers { other == marker or result.markers[other].gap == it.gap }
+
+  spec ahead = @markers[marker]
+  spec rear = @arc_behind(marker)
+  spec is_hop = not @is_cut_at(gap) and not @arc_has(marker, gap) and not @arc_has(rear, gap)
+  spec heir = if @arc_length(rear) >= @arc_length(marker) { @markers[rear] } else { ahead }
+  claim if not is_hop {
+    every arc, it in @markers { result.markers[arc].owner == it.owner }
+  }
+
+  claim if is_hop {
+    every pebble in 0..@ring.pebbles.size {
+      if @arc_has(marker, pebble) or @arc_has(rear, pebble) {
+        result.owner_of(pebble) == heir.owner
+      }
+    }
+  }
+
+  // Nobody loses or gains a pebble outside the two arcs that the marker parted.
+  claim every pebble in 0..@ring.pebbles.size {
+    @arc_has(marker, pebble)
+      or @arc_has(rear, pebble)
+      or result.owner_of(pebble) == @owner_of(pebble)
+  }
 
   if @is_cut_at(gap) { return self }
 
@@ -152,6 +183,10 @@ pub fn Division.moved(self, marker: Size, gap: Size) -> Division {
 
 // The arc that ends at this marker.
 fn Division.arc_behind(self, marker: Size) -> Size {
+  require marker < @markers.size
+  claim result < @markers.size
+  claim (@markers[result].gap + @arc_length(result)) % @ring.pebbles.size == @markers[marker].gap
+
   gap = @markers[marker].gap
   @arc_of(if gap == 0 { @ring.pebbles.size - 1 } else { gap - 1 })
 }

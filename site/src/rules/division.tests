@@ -42,6 +42,15 @@ test "a marker that hops leaves its two arcs to the owner of the longer" {
   expect before.moved(2, 9) == on_twelve([(0, :pip), (1, :mabel), (9, :tilly), (7, :tilly)])
 }
 
+test "if its two arcs are equally long, they go to the owner of the one behind it" {
+  before = on_twelve([(10, :pip), (1, :mabel), (4, :gus)])
+  expect before.moved(1, 6) == on_twelve([(10, :pip), (6, :gus), (4, :gus)])
+
+  // The nest counts as an owner, so a penguin can lose its arc this way.
+  unclaimed = before.given(0, none)
+  expect unclaimed.moved(1, 6) == on_twelve([(10, none), (6, :gus), (4, :gus)])
+}
+
 type Twelfth = Size where it < 12
 
 test "the arcs' pebbles are the ring's, each once and in order" (moves: List<(Twelfth, Twelfth)>) {
