@@ -37,13 +37,14 @@ These are proved, for every ring and whatever the player does. The files are in 
 | The pebbles stay in order | No step changes the ring, or the number of markers, which is the allowance. | round.stet |
 | The allowance is enough | A puzzle can't exist without a fair division that has just that many cuts. The search itself isn't proved: its answers are checked on every call, and only those that pass are kept. | puzzle.stet |
 | A hint belongs to a solution | There's a hint exactly when the division isn't fair. It moves a marker that a fair division within the allowance doesn't use to a free gap that it does, or, once all the cuts match, gives an arc to its owner there. | hint.stet |
+| Every puzzle can be started, and the rules never panic | Nothing in rules/ panics or overflows, so long as the page names a marker, an arc or a gap that exists. That's checked on every call. The build itself reads the twelve nests. | `must not panic`, round.stet |
 
 These are only tested:
 
 - The search finds a division if there is one, and the allowance is the *fewest* cuts. It's compared
   with trying every deal on rings of up to 12 pebbles, and all twelve nests are solved.
 - Following one hint after another reaches a truce, moving each marker at most once.
-- Who gets the arcs when a marker moves, and the builder's changes to a ring.
+- The builder's changes to a ring.
 - All that the page draws and says, its gestures, undo, links and saved progress.
 
 Nothing checks how the noises sound.

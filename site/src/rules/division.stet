@@ -2,6 +2,8 @@
 //
 // Gap n is just before pebble n. Each marker stands in a gap of its own, and begins an arc that
 // runs clockwise to the next marker. So a marker and its arc have the same index.
+must not panic
+
 import ./ring { Color, Penguin, Ring }
 
 pub data Marker { gap: Size, owner: Penguin? = none }
@@ -18,7 +20,16 @@ fn may_own(ring: Ring, owner: Penguin?) -> Bool {
   if owner is some(penguin) { ring.is_shared_by(penguin) } else { true }
 }
 
+pub spec fn can_stand(ring: Ring, markers: [Marker]) -> Bool {
+  markers.size >= 1
+    and (every marker in markers {
+      marker.gap < ring.pebbles.size and may_own(ring, marker.owner)
+    })
+    and markers.all_distinct(marker => marker.gap)
+}
+
 pub fn Division.from_markers(ring: Ring, markers: [Marker]) -> Division? {
+  claim (result is not none) == can_stand(ring, markers)
   claim if result is some(division) { division.ring == ring and division.markers == markers }
 
   if markers.is_empty() { return none }
@@ -38,11 +49,14 @@ pub fn Division.free_gaps(self) -> List<Size> {
 
 // The first free gap that a marker comes to, where a direction of 1 is clockwise and -1 isn't.
 pub fn Division.next_free_gap(self, marker: Size, direction: Int) -> Size? {
+  require marker < @markers.size, direction == 1 or direction == -1
+
   @free_gaps().min_by(gap => direction * @steps_from(marker, gap))
 }
 
 // How many pebbles lie between a marker and this position, going clockwise.
 fn Division.steps_from(self, marker: Size, position: Size) -> Int {
+  require marker < @markers.size
   claim if position < @ring.pebbles.size {
     0 <= result < @ring.pebbles.size
       and (@markers[marker].gap + result) % @ring.pebbles.size == position
@@ -53,6 +67,7 @@ fn Division.steps_from(self, marker: Size, position: Size) -> Int {
 }
 
 pub fn Division.arc_length(self, arc: Size) -> Int {
+  require arc < @markers.size
   claim every other, marker in @markers { other == arc or result <= @steps_from(arc, marker.gap) }
   claim result == @ring.pebbles.size
     or any other, marker in @markers { other != arc and result == @steps_from(arc, marker.gap) }
@@ -67,7 +82,6 @@ pub fn Division.arc_length(self, arc: Size) -> Int {
 
 pub fn Division.arc_has(self, arc: Size, pebble: Size) -> Bool {
   require arc < @markers.size
-  claim never panics
 
   @steps_from(arc, pebble) < @arc_length(arc)
 }
@@ -93,11 +107,17 @@ pub fn Division.arc_of(self, pebble: Size) -> Size {
 
 // The colors along an arc, clockwise.
 pub fn Division.arc_colors(self, arc: Size) -> List<Color> {
+  require arc < @markers.size
+
   start = @markers[arc].gap
   List.filled_by(@arc_length(arc), step => @ring.pebbles[(start + step) % @ring.pebbles.size])
 }
 
-fn Division.owner_of(self, pebble: Size) -> Penguin? { @markers[@arc_of(pebble)].owner }
+fn Division.owner_of(self, pebble: Size) -> Penguin? {
+  require pebble < @ring.pebbles.size
+
+  @markers[@arc_of(pebble)].owner
+}
 
 // Who has each pebble of the ring.
 pub fn Division.owners(self) -> List<Penguin?> {

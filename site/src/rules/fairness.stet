@@ -1,4 +1,6 @@
 // Counts what each penguin has been given, and decides whether that's fair.
+must not panic
+
 import ./division { Division }
 import ./ring { Color, Penguin }
 
@@ -34,6 +36,22 @@ spec fn is_accounted_for(division: Division, color: Color) -> Bool {
 // However the ring is cut and handed out, no pebble is lost and none is counted twice.
 pub proof fn every_pebble_is_counted_once(division: Division, color: Color) {
   claim is_accounted_for(division, color)
+
+  spec handout = division.handout()
+  counts_add_up(handout, color)
+  prove handout.map(pebble => pebble.0) == division.ring.pebbles
+  prove every pebble in handout {
+    if pebble.1 is some(penguin) { division.ring.is_shared_by(penguin) }
+  }
+}
+
+proof fn counts_add_up(handout: [(Color, Penguin?)], color: Color) {
+  claim handout.map(pebble => pebble.0).count(it => it == color)
+    == count_held(handout, none, color)
+      + count_held(handout, :pip, color)
+      + count_held(handout, :mabel, color)
+      + count_held(handout, :gus, color)
+      + count_held(handout, :tilly, color)
 }
 
 // This is fairness as the penguins see it, with no mention of shares: nothing is left in the nest,

@@ -1,4 +1,6 @@
 // Suggests one step toward the solution that's nearest to what the player has done so far.
+must not panic
+
 import ./division { Division }
 import ./fairness { is_fair }
 import ./puzzle { is_solution }
@@ -41,6 +43,7 @@ pub fn hint_for(round: Round) -> Hint? {
   claim if result is some(hint) {
     is_solution(hint.solution, round.puzzle.ring, round.puzzle.allowance)
       and belongs_to(hint.solution, hint.step, round.division)
+      and round.allows(hint.step)
   }
 
   // No solution keeps more of the player's cuts, or as many cuts and more of the gifts.
@@ -62,6 +65,14 @@ pub fn hint_for(round: Round) -> Hint? {
 
   solution = round.puzzle.solutions.max_by(it => likeness(division, it)) else never
   proof marker_order_is_irrelevant(division, solution)
+  prove every other in round.puzzle.solutions {
+    if has_cuts_of(other, division) { has_cuts_of(solution, division) }
+  } by {
+    count_range(division.markers, marker => other.is_cut_at(marker.gap))
+    prove cuts_kept(other, division) == division.markers.size
+    prove cuts_kept(solution, division) == division.markers.size
+  }
+
   step = next_move(division, solution) else try next_gift(division, solution)
   Hint { step, solution }
 }
@@ -104,7 +115,7 @@ fn next_gift(division: Division, solution: Division) -> Step? {
 }
 
 // How far apart two gaps are, the short way round a ring of this size.
-fn distance(a: Int, b: Int, size: Int) -> Int { min((a - b).abs(), size - (a - b).abs()) }
+fn distance(a: Size, b: Size, size: Size) -> Int { min((a - b).abs(), size - (a - b).abs()) }
 
 proof fn cuts_match_both_ways(a: Division, b: Division) {
   require a.markers.size == b.markers.size

@@ -1,5 +1,7 @@
 // Where things go in the picture of a ring. The origin is the ring's center, and angles are in
 // degrees, clockwise from the top, where gap 0 is.
+must not panic
+
 import math { pi }
 import ./division { Division }
 
@@ -41,7 +43,7 @@ pub fn Layout.arc_angle(self, start: Int, length: Int) -> F64 {
 }
 
 // An SVG path from the middle of an arc's first pebble to the middle of its last.
-pub fn Layout.arc_path(self, start: Int, length: Int) -> Text {
+pub fn Layout.arc_path(self, start: Int, length: Size) -> Text {
   radius = @radius()
 
   // A browser leaves out an arc that ends where it began, so one pebble's gets a little length.
@@ -58,6 +60,8 @@ pub fn turn_between(from: F64, to: F64) -> F64 { to - from - 360.0 * ((to - from
 
 // Where a marker lands if it's let go at this angle: the nearest gap that no other marker has.
 pub fn landing_gap(division: Division, marker: Size, degrees: F64) -> Size {
+  require marker < division.markers.size
+
   layout = Layout { pebble_count: division.ring.pebbles.size }
   choices = [division.markers[marker].gap] + division.free_gaps()
   choices.min_by(gap => turn_between(degrees, layout.gap_angle(gap)).abs()) else never

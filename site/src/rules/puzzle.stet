@@ -1,4 +1,6 @@
 // A ring that the page has solved, with the number of cuts that the player is allowed.
+must not panic
+
 import ./division { Division }
 import ./fairness { is_fair }
 import ./ring { Ring }
@@ -13,7 +15,7 @@ pub type Puzzle {
   pub readonly solutions: List<Division>,
 }
   // The allowance is always enough: there's no puzzle without a solution to show for it.
-  claim @solutions.size >= 1
+  claim @solutions.size >= 1 and @allowance <= max_cuts
   claim every solution in @solutions { is_solution(solution, @ring, @allowance) }
 
 pub fn is_solution(division: Division, ring: Ring, allowance: Int) -> Bool {
@@ -22,7 +24,7 @@ pub fn is_solution(division: Division, ring: Ring, allowance: Int) -> Bool {
 
 // Sets the allowance to the fewest cuts that will do. It's none if that's more than `max_cuts`.
 pub fn Puzzle.solve(ring: Ring) -> Puzzle? {
-  claim if result is some(puzzle) { puzzle.ring == ring and puzzle.allowance <= max_cuts }
+  claim if result is some(puzzle) { puzzle.ring == ring }
 
   for allowance in ring.flock_size..=max_cuts {
     solutions = search.fair_cuts(ring, allowance)

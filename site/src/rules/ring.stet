@@ -1,4 +1,5 @@
 // The rim of a nest: its pebbles in clockwise order, and the penguins who are to share them.
+must not panic
 
 // A ring of this size still fits a phone, and the page can solve it while the player waits.
 pub const max_pebbles = 30
@@ -21,7 +22,11 @@ pub table Penguin | label: Str | initial: Str {
 
 pub type FlockSize = Int where 2 <= it <= 4
 
+// A number of pebbles that a penguin is owed.
+pub type Share = Int where 0 <= it <= max_pebbles
+
 pub type Ring { pub readonly pebbles: List<Color>, pub readonly flock_size: FlockSize }
+  claim @flock_size <= @pebbles.size <= max_pebbles
   claim can_be_shared(@pebbles, @flock_size)
 
 // Pebbles can't be broken, so each color has to go evenly into the flock.
@@ -61,7 +66,7 @@ pub fn Ring.is_shared_by(self, penguin: Penguin) -> Bool { Int(penguin) < @flock
 pub fn Ring.colors(self) -> List<Color> { Color.all.filter(color => @pebbles.has(color)) }
 
 // How many pebbles of this color each penguin is owed.
-pub fn Ring.share(self, color: Color) -> Int {
+pub fn Ring.share(self, color: Color) -> Share {
   claim result * @flock_size == @pebbles.count(pebble => pebble == color)
 
   @pebbles.count(pebble => pebble == color) / @flock_size

@@ -1,4 +1,6 @@
 // A puzzle, and how far the player has got with it.
+must not panic
+
 import ./division { Division, Marker }
 import ./puzzle { Puzzle }
 import ./ring { Penguin }
@@ -12,15 +14,35 @@ pub type Round { pub readonly puzzle: Frozen<Puzzle>, pub readonly division: Div
 
 // The markers start out unevenly spread, since an even spread is often the answer.
 pub fn Round.new(take puzzle: Puzzle) -> Round {
+  // Every puzzle can be started, and all its arcs are then in the nest.
+  claim result.puzzle == Frozen.of(puzzle)
+  claim every marker in result.division.markers { marker.owner is none }
+
   count = puzzle.allowance
   spare = puzzle.ring.pebbles.size - count
+  proof pigeonhole_in_range(puzzle.solutions[0].markers, it => it.gap, 0, puzzle.ring.pebbles.size)
   markers = List.filled_by(count, i => Marker { gap: i + i * spare / (count + 1) })
+  prove spare >= 0
+  prove every i in 0..count { markers[i].gap < puzzle.ring.pebbles.size } by { cases count }
+  prove every j in 0..count {
+    every i in 0..j { markers[i].gap < markers[j].gap }
+  }
+
   division =
     Division.from_markers(puzzle.ring, markers) else panic("a solution has as many markers")
   Round { puzzle: Frozen.of(puzzle), division }
 }
 
+// Whether a step names a marker or an arc, and a gap, that this round has.
+pub fn Round.allows(self, step: Step) -> Bool {
+  match step {
+    :move(marker, gap) => marker < @puzzle.allowance and gap < @puzzle.ring.pebbles.size
+    :give(arc, _) => arc < @puzzle.allowance
+  }
+}
+
 pub fn Round.after(self, step: Step) -> Round {
+  require @allows(step)
   claim result.puzzle == @puzzle
 
   division = match step {

@@ -1,6 +1,8 @@
 // Looks for fair ways to cut a ring. Nothing here is proved, so puzzle.stet checks what it finds.
+must not panic
+
 import ./division { Marker }
-import ./ring { Color, Penguin, Ring }
+import ./ring { Color, Penguin, Ring, Share, max_pebbles }
 
 // A walk round the ring that hands out each pebble as it comes to it. Penguins are interchangeable,
 // so the walk serves them in order, starting with penguin 0, and their names are shuffled
@@ -8,19 +10,27 @@ import ./ring { Color, Penguin, Ring }
 type Walk {
   pebbles: List<Color>,
   // What each penguin is still owed, by color and in all.
-  owed: List<List<Int>>,
+  owed: List<List<Share>>,
   owed_in_all: List<Int>,
   // Who has each pebble that's been passed.
   owners: List<Size> = [],
   found: List<List<Size>> = [],
 }
+  claim @owners.size <= @pebbles.size <= max_pebbles and @owed.size == @owed_in_all.size <= 4
+  claim every row in @owed { row.size == Color.all.size }
+  claim every penguin, row in @owed { @owed_in_all[penguin] == row.sum() }
+  claim @owners.all(owner => owner < @owed.size)
+  claim every deal in @found {
+    deal.size == @pebbles.size and deal.all(owner => owner < @owed.size)
+  }
 
 // Every fair way to cut the ring in at most this many places.
 pub fn fair_cuts(ring: Ring, allowance: Int) -> List<List<Marker>> {
+  shares = Color.all.map(color => ring.share(color))
   var walk = Walk {
     pebbles: ring.pebbles,
-    owed: List.filled(ring.flock_size, Color.all.map(color => ring.share(color))),
-    owed_in_all: List.filled(ring.flock_size, Int(ring.pebbles.size / ring.flock_size)),
+    owed: List.filled(ring.flock_size, shares),
+    owed_in_all: List.filled(ring.flock_size, shares.sum()),
   }
 
   walk.give_next_to(0, 1, allowance)
@@ -32,6 +42,12 @@ pub fn fair_cuts(ring: Ring, allowance: Int) -> List<List<Marker>> {
 // Gives a penguin the next pebble, tries every way to go on from there, and takes the pebble back.
 // `served` is how many penguins then have something.
 fn Walk.give_next_to(edit self, penguin: Size, served: Int, cuts_left: Int) {
+  require @owners.size < @pebbles.size <= max_pebbles,
+    penguin < @owed.size,
+    0 <= served <= @owed.size
+  decreases @pebbles.size - @owners.size
+  claim identical(self, Walk { ..old self, found: @found })
+
   color = Int(@pebbles[@owners.size])
   if @owed[penguin][color] == 0 or @cuts_needed_after(penguin) > cuts_left { return }
 
@@ -65,6 +81,8 @@ fn Walk.cuts_needed_after(self, penguin: Size) -> Int {
 
 // A marker goes wherever two neighboring pebbles have different owners.
 fn markers_for(owners: [Size], names: [Penguin]) -> List<Marker> {
+  proved require owners.all(owner => owner < names.size)
+
   var markers = List<Marker>()
   for gap, owner in owners {
     if owner != owners[(gap + owners.size - 1) % owners.size] {
@@ -76,6 +94,11 @@ fn markers_for(owners: [Size], names: [Penguin]) -> List<Marker> {
 }
 
 fn orders_of(penguins: [Penguin]) -> List<List<Penguin>> {
+  require penguins.size <= 4
+  decreases penguins.size
+  claim every order in result { order.size == penguins.size }
+  proved require penguins.all_distinct(it => it)
+
   if penguins.is_empty() { return [[]] }
   penguins.flat_map(last => {
     orders_of(penguins.filter(other => other != last)).map(order => order + [last])

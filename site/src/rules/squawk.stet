@@ -1,4 +1,6 @@
 // What a penguin thinks of the pebbles that it has been given.
+must not panic
+
 import ./division { Division }
 import ./fairness { held, is_fair }
 import ./ring { Color, Penguin }
@@ -61,6 +63,8 @@ pub fn list_colors(count_of: fn(Color) -> Int) -> Text {
 // The penguin who speaks up after a step: whoever was given the arc, or else one whose mood
 // changed.
 pub fn speaker(before: Round, step: Step) -> Penguin? {
+  require before.allows(step)
+
   if step is :give(_, some(owner)) { return owner }
 
   after = before.after(step)
