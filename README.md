@@ -42,7 +42,8 @@ These are proved, for every ring and whatever the player does. The files are in 
 These are only tested:
 
 - The search finds a division if there is one, and the allowance is the *fewest* cuts. It's compared
-  with trying every deal on rings of up to 12 pebbles, and all twelve nests are solved.
+  with trying every deal on rings of up to 12 pebbles, and with a count of the deals on all twelve
+  nests and on 150 rings of the largest size, in up to five colors.
 - Following one hint after another reaches a truce, moving each marker at most once.
 - The builder's changes to a ring.
 - All that the page draws and says, its gestures, undo, links and saved progress.

@@ -1,5 +1,6 @@
 import ./ring { Color, FlockSize, Penguin }
-import ./samples { puzzle_of, random_ring, ring_of }
+import ./nests
+import ./samples { full_ring, puzzle_of, random_ring, ring_of }
 
 test "the allowance is the fewest cuts that will do" {
   expect puzzle_of("rrbb", 2).allowance == 2
@@ -50,4 +51,94 @@ test "the search finds just what trying every deal finds" {
   best = deals.filter(deal => cuts_in(deal) == fewest)
   expect puzzle.allowance == fewest
   expect found.size == best.size and best.all(deal => found.has(deal))
+}
+
+// The fewest cuts that some deals take, and how many deals take just that many.
+data Best { cuts: Int, deals: Int }
+
+fn best_of(a: Best, b: Best) -> Best {
+  if a.cuts == b.cuts { return Best { cuts: a.cuts, deals: a.deals + b.deals } }
+  if a.cuts < b.cuts { a } else { b }
+}
+
+// What the penguins have so far, with five counts for each, and who took the last pebble.
+data Piles { counts: [u8; 20], last: Int }
+
+// A large ring has too many deals to try, so this counts them instead. It goes a pebble at a time,
+// and merges the deals that have come to the same piles. It's none if they all take over 8 cuts.
+fn best_deals(ring: Ring) -> Best? {
+  flock_size: Int = ring.flock_size
+
+  // Whoever has the first pebble, there are as many deals. So this only follows the first penguin.
+  var start = Piles { counts: [0; 20], last: 0 }
+  start.counts[Int(ring.pebbles[0])] = 1
+  var reached = Map.of([start], piles => (piles, Best { cuts: 0, deals: flock_size }))
+
+  for color in ring.pebbles[1..] {
+    share = ring.pebbles.count(pebble => pebble == color) / flock_size
+    var next = Map<Piles, Best>()
+    for piles, best in reached {
+      for penguin in 0..flock_size {
+        pile = 5 * penguin + Int(color)
+        cuts = best.cuts + Int(penguin != piles.last)
+        if piles.counts[pile] == share or cuts > 8 { continue }
+
+        var after = Piles { counts: piles.counts, last: penguin }
+        after.counts[pile] += 1
+        edit known = next.get_or_insert(after, Best { cuts, deals: 0 })
+        known = best_of(known, Best { cuts, deals: best.deals })
+      }
+    }
+
+    reached = next
+  }
+
+  var whole = Best { cuts: 8, deals: 0 }
+  for piles, best in reached {
+    whole = best_of(whole, Best { cuts: best.cuts + Int(piles.last != 0), deals: best.deals })
+  }
+
+  if whole.deals == 0 { none } else { whole }
+}
+
+// The solutions are all fair, so if as many different ones were found as there are, none is
+// missing.
+fn best_found(ring: Ring) -> Best? {
+  puzzle = try Puzzle.solve(ring)
+  Best { cuts: puzzle.allowance, deals: Set.of(puzzle.solutions.map(it => it.owners())).size }
+}
+
+test "counting the deals agrees with trying them all" {
+  (flock_size, size) = each((2, 10), (3, 9), (4, 8))
+  ring = random_ring(u32(each(0..4)), flock_size, size)
+  cuts = fair_deals(ring).map(deal => cuts_in(deal))
+  fewest = cuts.min() else panic("every ring has a fair deal")
+  expect best_deals(ring) == Best { cuts: fewest, deals: cuts.count(it => it == fewest) }
+}
+
+test "the search finds every way to settle each nest" {
+  ring = nests.all[each(0..nests.all.size)].ring
+  expect best_found(ring) == best_deals(ring)
+}
+
+test "the last nest has 35 sets of cuts that work" {
+  puzzle = Puzzle.solve(nests.all[11].ring) else panic("the nest takes too many cuts")
+  expect Set.of(puzzle.solutions.map(it => it.markers.map(marker => marker.gap))).size == 35
+}
+
+test "the search finds every solution of the largest rings" {
+  ring = full_ring(u32(each(0..10)), each(2, 3, 4), each(1..=5))
+  expect best_found(ring) == best_deals(ring)
+}
+
+test "a large ring is refused only if no deal takes as few as eight cuts" {
+  (letters, flock_size, cuts) = each(
+    ("rrrrrrbbbbbbyyyyyyggggggkkkkkk", 2, some(6)),
+    ("rrrrrrrrrbbbbbbbbbyyyyyygggggg", 3, some(8)),
+    ("rrrrrrbbbbbbyyyyyyggggggkkkkkk", 3, none),
+    ("rrrrrrrrrrrrbbbbyyyyggggkkkk", 4, none),
+  )
+  ring = ring_of(letters, flock_size)
+  expect best_deals(ring)?.cuts == cuts
+  expect best_found(ring) == best_deals(ring)
 }

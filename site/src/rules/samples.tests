@@ -17,6 +17,18 @@ pub fn puzzle_of(letters: Str, flock_size: FlockSize) -> Puzzle {
   Puzzle.solve(ring_of(letters, flock_size)) else panic("the sample takes too many cuts")
 }
 
+// A shuffled ring with as many pebbles as the page takes, and every one of the first few colors.
+pub fn full_ring(seed: u32, flock_size: FlockSize, colors: Int) -> Ring {
+  var rng = random.new(seed)
+  var pebbles = List<Color>()
+  for at in 0..30 / flock_size {
+    pebbles.grow_by(flock_size, Color.all[if at < colors { at } else { rng.below(colors) }])
+  }
+
+  rng.shuffle(edit pebbles)
+  Ring.from_pebbles(pebbles, flock_size) else panic("each color was added for the whole flock")
+}
+
 // A shuffled ring of up to `size` pebbles, in up to three colors.
 pub fn random_ring(seed: u32, flock_size: FlockSize, size: Int) -> Ring {
   var rng = random.new(seed)
