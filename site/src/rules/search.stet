@@ -4,6 +4,8 @@ must not panic
 import ./division { Marker }
 import ./ring { Color, Penguin, Ring, Share, max_pebbles }
 
+part proofs/walk
+
 // A walk round the ring that hands out each pebble as it comes to it. Penguins are interchangeable,
 // so the walk serves them in order, starting with penguin 0, and their names are shuffled
 // afterward.
@@ -47,6 +49,10 @@ fn Walk.give_next_to(edit self, penguin: Size, served: Int, cuts_left: Int) {
     0 <= served <= @owed.size
   decreases @pebbles.size - @owners.size
   claim identical(self, Walk { ..old self, found: @found })
+  claim every deal in old @found { @found.has(deal) }
+  claim every deal: List<Size> {
+    if (old self).leads_to(deal, penguin, served, cuts_left) { @found.has(deal) }
+  }
 
   color = Int(@pebbles[@owners.size])
   if @owed[penguin][color] == 0 or @cuts_needed_after(penguin) > cuts_left { return }
@@ -58,7 +64,28 @@ fn Walk.give_next_to(edit self, penguin: Size, served: Int, cuts_left: Int) {
   if @owners.size == @pebbles.size {
     @found.push(@owners)
   } else {
+    spec here = self
+    prove every deal: List<Size> {
+      if (old self).leads_to(deal, penguin, served, cuts_left) {
+        deal[here.owners.size] < min(served + 1, @owed.size)
+          and here.leads_to(
+            deal,
+            deal[here.owners.size],
+            max(served, deal[here.owners.size] + 1),
+            cuts_left - Int(deal[here.owners.size] != penguin),
+          )
+      }
+    }
+
     for next in 0..min(served + 1, @owed.size) {
+      invariant identical(self, Walk { ..here, found: @found })
+      invariant every deal in old @found { @found.has(deal) }
+      invariant every deal: List<Size> {
+        if (old self).leads_to(deal, penguin, served, cuts_left) and deal[here.owners.size] < next {
+          @found.has(deal)
+        }
+      }
+
       @give_next_to(next, max(served, next + 1), cuts_left - Int(next != penguin))
     }
   }
@@ -71,9 +98,36 @@ fn Walk.give_next_to(edit self, penguin: Size, served: Int, cuts_left: Int) {
 // It takes a cut to reach each other penguin who's still owed something, and one to get back to
 // penguin 0, whose arc the ring began with.
 fn Walk.cuts_needed_after(self, penguin: Size) -> Int {
+  claim 0 <= result <= 4
+  claim every deal: List<Size> {
+    if @is_settled_by(deal, penguin) { result <= cuts_after(deal, @owners.size) }
+  }
+
   var others = 0
   for other in 1..@owed_in_all.size {
+    invariant 0 <= others < other
+    invariant every deal: List<Size> {
+      if @is_settled_by(deal, penguin) {
+        others
+          <= Int(1 < other and is_waiting(deal, @owners.size, 1))
+            + Int(2 < other and is_waiting(deal, @owners.size, 2))
+            + Int(3 < other and is_waiting(deal, @owners.size, 3))
+      }
+    }
+
+    prove if @owed_in_all[other] > 0 {
+      any color: Color { @owed[other][Int(color)] > 0 }
+    }
+
     if other != penguin and @owed_in_all[other] > 0 { others += 1 }
+  }
+
+  prove every deal: List<Size> {
+    if @is_settled_by(deal, penguin) {
+      (others == 0 and penguin == 0) or others + 1 <= cuts_after(deal, @owners.size)
+    }
+  } by {
+    each_waiting_penguin_takes_a_cut(deal, @owners.size)
   }
 
   if others == 0 and penguin == 0 { 0 } else { others + 1 }
