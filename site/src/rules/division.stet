@@ -113,7 +113,7 @@ pub fn Division.arc_colors(self, arc: Size) -> List<Color> {
   List.filled_by(@arc_length(arc), step => @ring.pebbles[(start + step) % @ring.pebbles.size])
 }
 
-fn Division.owner_of(self, pebble: Size) -> Penguin? {
+pub fn Division.owner_of(self, pebble: Size) -> Penguin? {
   require pebble < @ring.pebbles.size
 
   @markers[@arc_of(pebble)].owner
@@ -128,6 +128,7 @@ pub fn Division.owners(self) -> List<Penguin?> {
 pub fn Division.handout(self) -> List<(Color, Penguin?)> {
   // A pebble goes to the owner of the arc that it lies in.
   claim result.size == @ring.pebbles.size
+  claim every pebble, color in @ring.pebbles { result[pebble] == (color, @owner_of(pebble)) }
   claim every pebble, color in @ring.pebbles {
     every arc, marker in @markers {
       if @arc_has(arc, pebble) { result[pebble] == (color, marker.owner) }
@@ -209,4 +210,28 @@ fn Division.arc_behind(self, marker: Size) -> Size {
 
   gap = @markers[marker].gap
   @arc_of(if gap == 0 { @ring.pebbles.size - 1 } else { gap - 1 })
+}
+
+// Whether the pebbles on the two sides of a gap have different owners.
+pub spec fn Division.changes_hands_at(self, gap: Size) -> Bool {
+  require gap < @ring.pebbles.size
+
+  @owner_of(gap) != @owner_of(if gap == 0 { @ring.pebbles.size - 1 } else { gap - 1 })
+}
+
+// Whether these are its markers, in any order, less some that stand between arcs of one owner.
+pub spec fn Division.trims_to(self, markers: [Marker]) -> Bool {
+  markers.all_distinct(marker => marker.gap)
+    and (every marker in markers { @markers.has(marker) })
+    and every gap in 0..@ring.pebbles.size {
+      not @changes_hands_at(gap) or markers.any(marker => marker.gap == gap)
+    }
+}
+
+pub proof fn only_markers_change_hands(division: Division, gap: Size) {
+  require gap < division.ring.pebbles.size
+  claim if division.changes_hands_at(gap) { division.is_cut_at(gap) }
+  claim every marker in division.markers {
+    marker.gap != gap or marker.owner == division.owner_of(gap)
+  }
 }

@@ -67,3 +67,25 @@ pub proof fn fair_means_equal(division: Division) {
     every_pebble_is_counted_once(division, color)
   }
 }
+
+// In a fair division, every pebble is with one of the flock, and each of them has some.
+pub proof fn fair_means_all_are_served(division: Division) {
+  require is_fair(division)
+  claim every pebble in 0..division.ring.pebbles.size {
+    division.owner_of(pebble) is some(owner) and division.ring.flock().has(owner)
+  }
+
+  claim every penguin in division.ring.flock() {
+    any pebble in 0..division.ring.pebbles.size { division.owner_of(pebble) == penguin }
+  }
+
+  fair_means_equal(division)
+  prove division.ring.share(division.ring.pebbles[0]) >= 1
+  prove every penguin in division.ring.flock() {
+    held(division, penguin, division.ring.pebbles[0]) >= 1
+  }
+
+  prove every pebble, color in division.ring.pebbles {
+    held(division, none, color) == 0 and division.handout()[pebble].1 is not none
+  }
+}

@@ -56,7 +56,8 @@ pub fn Ring.parse(letters: Str, flock_size: FlockSize) -> Ring? {
 pub fn Ring.letters(self) -> Text { @pebbles.map(color => "{color.letter}").join("") }
 
 pub fn Ring.flock(self) -> List<Penguin> {
-  claim result.size == @flock_size
+  claim result.size == @flock_size and result.all_distinct(penguin => penguin)
+  claim every penguin: Penguin { result.has(penguin) == @is_shared_by(penguin) }
 
   Penguin.all.filter(penguin => @is_shared_by(penguin))
 }

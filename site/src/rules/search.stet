@@ -1,9 +1,12 @@
-// Looks for fair ways to cut a ring. Nothing here is proved, so puzzle.stet checks what it finds.
+// Looks for fair ways to cut a ring. It's proved to miss none, and puzzle.stet checks that those it
+// finds are fair.
 must not panic
 
-import ./division { Marker }
+import ./division { Division, Marker, only_markers_change_hands }
+import ./fairness { fair_means_all_are_served, held, is_fair }
 import ./ring { Color, Penguin, Ring, Share, max_pebbles }
 
+part proofs/naming
 part proofs/walk
 
 // A walk round the ring that hands out each pebble as it comes to it. Penguins are interchangeable,
@@ -28,6 +31,12 @@ type Walk {
 
 // Every fair way to cut the ring in at most this many places.
 pub fn fair_cuts(ring: Ring, allowance: Int) -> List<List<Marker>> {
+  claim every division: Division {
+    if division.ring == ring and is_fair(division) and division.markers.size <= allowance {
+      any markers in result { division.trims_to(markers) }
+    }
+  }
+
   shares = Color.all.map(color => ring.share(color))
   var walk = Walk {
     pebbles: ring.pebbles,
@@ -35,10 +44,47 @@ pub fn fair_cuts(ring: Ring, allowance: Int) -> List<List<Marker>> {
     owed_in_all: List.filled(ring.flock_size, shares.sum()),
   }
 
+  spec start = walk
   walk.give_next_to(0, 1, allowance)
 
   namings = orders_of(ring.flock())
-  walk.found.flat_map(owners => namings.map(names => markers_for(owners, names)))
+  prove every division: Division {
+    if division.ring == ring and is_fair(division) and division.markers.size <= allowance {
+      is_among(division, walk.found, namings)
+    }
+  } by {
+    fair_division_is_a_deal(division)
+    prove start.leads_to(deal_in(division), 0, 1, allowance)
+    prove walk.found.has(deal_in(division)) and namings.has(names_in(division))
+  }
+
+  cuts_for(walk.found, namings)
+}
+
+// The markers for each deal, under each way to name its penguins.
+fn cuts_for(deals: [List<Size>], namings: [List<Penguin>]) -> List<List<Marker>> {
+  proved require every owners in deals {
+    every names in namings { owners.all(owner => owner < names.size) }
+  }
+
+  claim every division: Division {
+    if is_among(division, deals, namings) {
+      any markers in result { division.trims_to(markers) }
+    }
+  }
+
+  var cuts = List<List<Marker>>()
+  for at, owners in deals {
+    invariant every division: Division {
+      if is_among(division, deals[..at], namings) {
+        any markers in cuts { division.trims_to(markers) }
+      }
+    }
+
+    cuts += namings.map(names => markers_for(owners, names))
+  }
+
+  cuts
 }
 
 // Gives a penguin the next pebble, tries every way to go on from there, and takes the pebble back.
@@ -136,25 +182,82 @@ fn Walk.cuts_needed_after(self, penguin: Size) -> Int {
 // A marker goes wherever two neighboring pebbles have different owners.
 fn markers_for(owners: [Size], names: [Penguin]) -> List<Marker> {
   proved require owners.all(owner => owner < names.size)
+  claim every division: Division {
+    if describes(owners, names, division) { division.trims_to(result) }
+  }
 
   var markers = List<Marker>()
   for gap, owner in owners {
+    invariant markers.all_distinct(marker => marker.gap)
+    invariant every marker in markers {
+      marker.gap < gap and is_turn(owners, marker.gap) and marker.owner == names[owners[marker.gap]]
+    }
+
+    invariant every passed in 0..gap {
+      not is_turn(owners, passed) or markers.any(marker => marker.gap == passed)
+    }
+
     if owner != owners[(gap + owners.size - 1) % owners.size] {
       markers.push(Marker { gap, owner: names[owner] })
+    }
+  }
+
+  prove every division: Division {
+    if describes(owners, names, division) { division.trims_to(markers) }
+  } by {
+    prove every gap in 0..owners.size { division.changes_hands_at(gap) == is_turn(owners, gap) }
+    prove every marker in markers { division.markers.has(marker) } by {
+      only_markers_change_hands(division, marker.gap)
     }
   }
 
   markers
 }
 
+spec fn is_turn(owners: [Size], gap: Int) -> Bool {
+  require 0 <= gap < owners.size
+
+  owners[gap] != owners[if gap == 0 { owners.size - 1 } else { gap - 1 }]
+}
+
+spec fn is_order_of(order: [Penguin], penguins: [Penguin]) -> Bool {
+  order.all_distinct(it => it)
+    and every penguin: Penguin { order.has(penguin) == penguins.has(penguin) }
+}
+
 fn orders_of(penguins: [Penguin]) -> List<List<Penguin>> {
   require penguins.size <= 4
   decreases penguins.size
   claim every order in result { order.size == penguins.size }
+  claim every order: List<Penguin> {
+    if is_order_of(order, penguins) { result.has(order) }
+  }
+
   proved require penguins.all_distinct(it => it)
 
   if penguins.is_empty() { return [[]] }
-  penguins.flat_map(last => {
-    orders_of(penguins.filter(other => other != last)).map(order => order + [last])
-  })
+
+  var orders = List<List<Penguin>>()
+  for at, last in penguins {
+    invariant every order in orders { order.size == penguins.size }
+    invariant every order: List<Penguin> {
+      if is_order_of(order, penguins) and penguins[..at].has(order[order.size - 1]) {
+        orders.has(order)
+      }
+    }
+
+    others = penguins.filter(other => other != last)
+    proof one_fewer(penguins, at)
+    endings = orders_of(others).map(order => order + [last])
+    prove every order: List<Penguin> {
+      if is_order_of(order, penguins) and order[order.size - 1] == last { endings.has(order) }
+    } by {
+      prove is_order_of(order[..order.size - 1], others)
+      prove order == order[..order.size - 1] + [last]
+    }
+
+    orders += endings
+  }
+
+  orders
 }
