@@ -235,3 +235,20 @@ pub proof fn only_markers_change_hands(division: Division, gap: Size) {
     marker.gap != gap or marker.owner == division.owner_of(gap)
   }
 }
+
+pub proof fn trimming_keeps_owners(division: Division, trimmed: Division, pebble: Size) {
+  require trimmed.ring == division.ring, division.trims_to(trimmed.markers)
+  require pebble < division.ring.pebbles.size
+  decreases trimmed.steps_from(trimmed.arc_of(pebble), pebble)
+  claim trimmed.owner_of(pebble) == division.owner_of(pebble)
+
+  only_markers_change_hands(division, pebble)
+  only_markers_change_hands(trimmed, pebble)
+  if not trimmed.is_cut_at(pebble) {
+    trimming_keeps_owners(
+      division,
+      trimmed,
+      if pebble == 0 { division.ring.pebbles.size - 1 } else { pebble - 1 },
+    )
+  }
+}

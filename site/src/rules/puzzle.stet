@@ -1,10 +1,12 @@
 // A ring that the page has solved, with the number of cuts that the player is allowed.
 must not panic
 
-import ./division { Division }
-import ./fairness { is_fair }
+import ./division { Division, Marker, can_stand, trimming_keeps_owners }
+import ./fairness { fair_means_all_are_served, is_fair }
 import ./ring { Ring }
 import ./search
+
+part proofs/fewest
 
 // More markers than this are no fun to place, and slow to search for.
 pub const max_cuts = 8
@@ -17,6 +19,26 @@ pub type Puzzle {
   // The allowance is always enough: there's no puzzle without a solution to show for it.
   claim @solutions.size >= 1 and @allowance <= max_cuts
   claim every solution in @solutions { is_solution(solution, @ring, @allowance) }
+  // No fewer cuts would do, and no solution is missing.
+  claim takes_at_least(@ring, @allowance)
+  claim has_every_solution(@solutions, @ring, @allowance)
+
+pub spec fn takes_at_least(ring: Ring, cuts: Int) -> Bool {
+  every division: Division {
+    if division.ring == ring and is_fair(division) { division.markers.size >= cuts }
+  }
+}
+
+// The markers may be in another order.
+pub spec fn has_every_solution(solutions: [Division], ring: Ring, allowance: Int) -> Bool {
+  every division: Division {
+    if is_solution(division, ring, allowance) {
+      any solution in solutions {
+        every marker in division.markers { solution.markers.has(marker) }
+      }
+    }
+  }
+}
 
 pub fn is_solution(division: Division, ring: Ring, allowance: Int) -> Bool {
   division.ring == ring and division.markers.size == allowance and is_fair(division)
@@ -25,13 +47,48 @@ pub fn is_solution(division: Division, ring: Ring, allowance: Int) -> Bool {
 // Sets the allowance to the fewest cuts that will do. It's none if that's more than `max_cuts`.
 pub fn Puzzle.solve(ring: Ring) -> Puzzle? {
   claim if result is some(puzzle) { puzzle.ring == ring }
+  claim (result is none) == takes_at_least(ring, max_cuts + 1)
 
-  for allowance in ring.flock_size..=max_cuts {
-    solutions = search.fair_cuts(ring, allowance)
-      .filter_map(markers => Division.from_markers(ring, markers))
-      .filter(division => is_solution(division, ring, allowance))
+  prove every division: Division {
+    if is_fair(division) { division.markers.size >= division.ring.flock_size }
+  } by {
+    takes_a_cut_for_each_penguin(division)
+  }
+
+  for allowance in ring.flock_size..max_cuts + 1 {
+    invariant takes_at_least(ring, allowance)
+
+    solutions = solutions_of(ring, allowance)
     if not solutions.is_empty() { return Puzzle { ring, allowance, solutions } }
   }
 
   none
+}
+
+fn solutions_of(ring: Ring, allowance: Size) -> List<Division> {
+  proved require takes_at_least(ring, allowance)
+  claim every solution in result { is_solution(solution, ring, allowance) }
+  claim has_every_solution(result, ring, allowance)
+
+  cuts = search.fair_cuts(ring, allowance)
+  solutions = cuts
+    .filter_map(markers => Division.from_markers(ring, markers))
+    .filter(division => is_solution(division, ring, allowance))
+  prove every division: Division {
+    if is_solution(division, ring, allowance) {
+      any solution in solutions {
+        every marker in division.markers { solution.markers.has(marker) }
+      }
+    }
+  } by {
+    if cuts.first_where(it => division.trims_to(it)) is some(markers) {
+      trimming_keeps_it_fair(division, markers)
+      if Division.from_markers(ring, markers) is some(trimmed) {
+        prove is_solution(trimmed, ring, allowance)
+        prove solutions.has(trimmed)
+      }
+    }
+  }
+
+  solutions
 }
