@@ -6,6 +6,8 @@ import ./fairness { is_fair }
 import ./puzzle { is_solution }
 import ./round { Round, Step }
 
+part proofs/nearest
+
 pub data Hint { step: Step, solution: Division }
 
 // A marker goes from a gap that the solution doesn't cut to a free one that it does. An arc is only
@@ -38,6 +40,28 @@ spec fn gifts_kept(solution: Division, division: Division) -> Int {
   division.markers.count(marker => solution.markers.has(marker))
 }
 
+spec fn is_as_near(a: Division, b: Division, division: Division) -> Bool {
+  cuts_kept(a, division) > cuts_kept(b, division)
+    or (cuts_kept(a, division) == cuts_kept(b, division)
+      and gifts_kept(a, division) >= gifts_kept(b, division))
+}
+
+// These two are about all the solutions that there are, and not just those that the search found.
+spec fn is_nearest(solution: Division, round: Round) -> Bool {
+  every other: Division {
+    if is_solution(other, round.puzzle.ring, round.puzzle.allowance) {
+      is_as_near(solution, other, round.division)
+    }
+  }
+}
+
+spec fn cuts_will_work(round: Round) -> Bool {
+  any other: Division {
+    is_solution(other, round.puzzle.ring, round.puzzle.allowance)
+      and has_cuts_of(other, round.division)
+  }
+}
+
 pub fn hint_for(round: Round) -> Hint? {
   claim (result is none) == is_fair(round.division)
   claim if result is some(hint) {
@@ -47,32 +71,17 @@ pub fn hint_for(round: Round) -> Hint? {
   }
 
   // No solution keeps more of the player's cuts, or as many cuts and more of the gifts.
-  claim if result is some(hint) {
-    every other in round.puzzle.solutions {
-      cuts_kept(other, round.division) < cuts_kept(hint.solution, round.division)
-        or (cuts_kept(other, round.division) == cuts_kept(hint.solution, round.division)
-          and gifts_kept(other, round.division) <= gifts_kept(hint.solution, round.division))
-    }
-  }
+  claim if result is some(hint) { is_nearest(hint.solution, round) }
 
   // A player whose cuts already work is never told to move a marker.
-  claim if any other in round.puzzle.solutions { has_cuts_of(other, round.division) } {
-    result?.step is not some(:move(_, _))
-  }
+  claim if cuts_will_work(round) { result?.step is not some(:move(_, _)) }
 
   division = round.division
   if is_fair(division) { return none }
 
   solution = round.puzzle.solutions.max_by(it => likeness(division, it)) else never
   proof marker_order_is_irrelevant(division, solution)
-  prove every other in round.puzzle.solutions {
-    if has_cuts_of(other, division) { has_cuts_of(solution, division) }
-  } by {
-    count_range(division.markers, marker => other.is_cut_at(marker.gap))
-    prove cuts_kept(other, division) == division.markers.size
-    prove cuts_kept(solution, division) == division.markers.size
-  }
-
+  proof nearest_found_is_nearest(round, solution)
   step = next_move(division, solution) else try next_gift(division, solution)
   Hint { step, solution }
 }
@@ -116,27 +125,3 @@ fn next_gift(division: Division, solution: Division) -> Step? {
 
 // How far apart two gaps are, the short way round a ring of this size.
 fn distance(a: Size, b: Size, size: Size) -> Int { min((a - b).abs(), size - (a - b).abs()) }
-
-proof fn cuts_match_both_ways(a: Division, b: Division) {
-  require a.markers.size == b.markers.size
-  claim if has_cuts_of(a, b) { has_cuts_of(b, a) }
-
-  if has_cuts_of(a, b) {
-    pigeonhole(b.markers, it => it.gap, a.markers.map(it => it.gap))
-  }
-}
-
-proof fn marker_order_is_irrelevant(a: Division, b: Division) {
-  require a.ring == b.ring
-
-  spec is_alike = has_cuts_of(a, b) and every marker in a.markers { b.markers.has(marker) }
-  claim if is_alike { is_fair(a) == is_fair(b) }
-
-  if is_alike {
-    prove every pebble in 0..a.ring.pebbles.size {
-      a.markers[a.arc_of(pebble)] == b.markers[b.arc_of(pebble)]
-    }
-
-    prove a.handout() == b.handout()
-  }
-}

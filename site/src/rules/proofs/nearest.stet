@@ -1,0 +1,59 @@
+// Why a hint heads for the nearest solution.
+part of hint
+
+proof fn cuts_match_both_ways(a: Division, b: Division) {
+  require a.markers.size == b.markers.size
+  claim if has_cuts_of(a, b) { has_cuts_of(b, a) }
+
+  if has_cuts_of(a, b) {
+    pigeonhole(b.markers, it => it.gap, a.markers.map(it => it.gap))
+  }
+}
+
+proof fn marker_order_is_irrelevant(a: Division, b: Division) {
+  require a.ring == b.ring
+
+  spec is_alike = has_cuts_of(a, b) and every marker in a.markers { b.markers.has(marker) }
+  claim if is_alike { is_fair(a) == is_fair(b) }
+
+  if is_alike {
+    prove every pebble in 0..a.ring.pebbles.size {
+      a.markers[a.arc_of(pebble)] == b.markers[b.arc_of(pebble)]
+    }
+
+    prove a.handout() == b.handout()
+  }
+}
+
+proof fn nearest_found_is_nearest(round: Round, solution: Division) {
+  require every found in round.puzzle.solutions { is_as_near(solution, found, round.division) }
+  claim is_nearest(solution, round)
+  claim if cuts_will_work(round) { has_cuts_of(solution, round.division) }
+
+  spec division = round.division
+  prove every other: Division {
+    if is_solution(other, round.puzzle.ring, round.puzzle.allowance) {
+      is_as_near(solution, other, division)
+        and (has_cuts_of(solution, division) or not has_cuts_of(other, division))
+    }
+  } by {
+    if round.puzzle.solutions.first_where(it => other.markers.all(marker => it.markers.has(marker)))
+        is some(found) {
+      more_markers_keep_more(found, other, division)
+      prove is_as_near(solution, found, division)
+      all_cuts_are_kept(other, division)
+      all_cuts_are_kept(solution, division)
+    }
+  }
+}
+
+proof fn more_markers_keep_more(a: Division, b: Division, division: Division) {
+  require every marker in b.markers { a.markers.has(marker) }
+  claim cuts_kept(a, division) >= cuts_kept(b, division)
+  claim gifts_kept(a, division) >= gifts_kept(b, division)
+}
+
+proof fn all_cuts_are_kept(solution: Division, division: Division) {
+  claim cuts_kept(solution, division) <= division.markers.size
+  claim (cuts_kept(solution, division) == division.markers.size) == has_cuts_of(solution, division)
+}
