@@ -1,7 +1,7 @@
 // Suggests one step toward the solution that's nearest to what the player has done so far.
 must not panic
 
-import ./division { Division }
+import ./division { Division, Marker }
 import ./fairness { is_fair }
 import ./puzzle { is_solution }
 import ./round { Round, Step }
@@ -125,3 +125,27 @@ fn next_gift(division: Division, solution: Division) -> Step? {
 
 // How far apart two gaps are, the short way round a ring of this size.
 fn distance(a: Size, b: Size, size: Size) -> Int { min((a - b).abs(), size - (a - b).abs()) }
+
+// The most hints that it can still take: one for each marker to move, and one for each arc to give.
+spec fn hints_left(round: Round, solution: Division) -> Int {
+  moves = round.puzzle.allowance - cuts_kept(solution, round.division)
+  moves + round.puzzle.allowance - if moves == 0 { gifts_kept(solution, round.division) } else { 0 }
+}
+
+// Following the hints never goes round in circles. It reaches a truce in at most two for each cut.
+pub proof fn hints_lead_to_a_truce(round: Round) {
+  claim if hint_for(round) is some(hint) {
+    1 <= hints_left(round, hint.solution) <= 2 * round.puzzle.allowance
+      and if hint_for(round.after(hint.step)) is some(next) {
+        hints_left(round.after(hint.step), next.solution) < hints_left(round, hint.solution)
+      }
+  }
+
+  if hint_for(round) is some(hint) {
+    step_comes_nearer(round, hint.step, hint.solution)
+    if hint_for(round.after(hint.step)) is some(next) {
+      prove is_as_near(next.solution, hint.solution, round.after(hint.step).division)
+      all_cuts_are_kept(next.solution, round.after(hint.step).division)
+    }
+  }
+}

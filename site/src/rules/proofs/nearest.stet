@@ -57,3 +57,36 @@ proof fn all_cuts_are_kept(solution: Division, division: Division) {
   claim cuts_kept(solution, division) <= division.markers.size
   claim (cuts_kept(solution, division) == division.markers.size) == has_cuts_of(solution, division)
 }
+
+proof fn step_comes_nearer(round: Round, step: Step, solution: Division) {
+  require solution.ring == round.puzzle.ring
+  require round.allows(step), belongs_to(solution, step, round.division)
+
+  spec before = round.division
+  spec after = round.after(step).division
+  claim if step is :move(_, _) {
+    cuts_kept(solution, after) == cuts_kept(solution, before) + 1
+  } else {
+    cuts_kept(solution, before) == before.markers.size
+      and cuts_kept(solution, after) == before.markers.size
+      and gifts_kept(solution, after) == gifts_kept(solution, before) + 1
+  }
+
+  match step {
+    :move(marker, gap) => {
+      spec gaps = before.markers.map(it => it.gap)
+      prove after.markers.map(it => it.gap) == gaps.with_item_at(marker, gap)
+      prove cuts_kept(solution, before) == gaps.count(it => solution.is_cut_at(it))
+      prove cuts_kept(solution, after)
+        == after.markers.map(it => it.gap).count(it => solution.is_cut_at(it))
+    }
+    :give(arc, owner) => {
+      prove after.markers
+        == before.markers.with_item_at(arc, Marker { gap: before.markers[arc].gap, owner })
+      prove not solution.markers.has(before.markers[arc])
+        and solution.markers.has(after.markers[arc])
+      all_cuts_are_kept(solution, before)
+      all_cuts_are_kept(solution, after)
+    }
+  }
+}
