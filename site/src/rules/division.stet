@@ -44,12 +44,18 @@ pub fn Division.from_markers(ring: Ring, markers: [Marker]) -> Division? {
 pub fn Division.is_cut_at(self, gap: Int) -> Bool { @markers.any(marker => marker.gap == gap) }
 
 pub fn Division.free_gaps(self) -> List<Size> {
+  claim every gap: Size {
+    result.has(gap) == (gap < @ring.pebbles.size and not @is_cut_at(gap))
+  }
+
   List.filled_by(@ring.pebbles.size, gap => Size(gap)).filter(gap => not @is_cut_at(gap))
 }
 
 // The first free gap that a marker comes to, where a direction of 1 is clockwise and -1 isn't.
 pub fn Division.next_free_gap(self, marker: Size, direction: Int) -> Size? {
   require marker < @markers.size, direction == 1 or direction == -1
+  claim (result is none) == @free_gaps().is_empty()
+  claim if result is some(gap) { @free_gaps().has(gap) }
 
   @free_gaps().min_by(gap => direction * @steps_from(marker, gap))
 }
@@ -108,6 +114,12 @@ pub fn Division.arc_of(self, pebble: Size) -> Size {
 // The colors along an arc, clockwise.
 pub fn Division.arc_colors(self, arc: Size) -> List<Color> {
   require arc < @markers.size
+
+  // These are the arc's own pebbles, in the ring's order.
+  claim result.size == @arc_length(arc)
+  claim every pebble, color in @ring.pebbles {
+    if @arc_has(arc, pebble) { result[@steps_from(arc, pebble)] == color }
+  }
 
   start = @markers[arc].gap
   List.filled_by(@arc_length(arc), step => @ring.pebbles[(start + step) % @ring.pebbles.size])

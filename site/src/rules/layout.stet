@@ -61,6 +61,8 @@ pub fn turn_between(from: F64, to: F64) -> F64 { to - from - 360.0 * ((to - from
 // Where a marker lands if it's let go at this angle: the nearest gap that no other marker has.
 pub fn landing_gap(division: Division, marker: Size, degrees: F64) -> Size {
   require marker < division.markers.size
+  claim result < division.ring.pebbles.size
+  claim result == division.markers[marker].gap or not division.is_cut_at(result)
 
   layout = Layout { pebble_count: division.ring.pebbles.size }
   choices = [division.markers[marker].gap] + division.free_gaps()
