@@ -1,5 +1,6 @@
-import test_tabs { css, open_tab }
-import ../gestures { gaps, place_marker, win_first_nest }
+import test_tabs { BrowserTab, css, open_tab }
+import ../gestures { gaps, give_arc, place_marker, win_first_nest }
+import ../rules/nests
 
 with test_tabs
 
@@ -47,4 +48,69 @@ test "a truce in one tab shows in another, and doesn't disturb its game" {
   expect gaps(second) == [6, 3]
   second.click("Nests")
   expect second.texts(css("#nest-1 .standing")) == ["★ No hints"]
+}
+
+fn standings_in(tab: BrowserTab) -> List<Text> {
+  tab.click("Nests")
+  standings = tab.texts(css(".standing"))
+  tab.click("Close")
+  standings
+}
+
+test "a nest stays in dispute if its arcs are handed out unfairly" {
+  tab = open_tab("/")
+  give_arc(tab, 1, "Pip")
+  give_arc(tab, 2, "Mabel")
+  expect standings_in(tab)[0] == "In dispute"
+  place_marker(tab, 1, 8)
+  expect standings_in(tab)[0] == "★ No hints"
+}
+
+test "a hint still costs the star after Undo or Start over" {
+  tab = open_tab("/")
+  place_marker(tab, 1, 6)
+  tab.click("Hint")
+  tab.click(each("Undo", "Start over"))
+  win_first_nest(tab)
+  expect standings_in(tab)[0] == "✓ Settled"
+}
+
+test "a nest that was settled with hints gets its star only from a truce without any" {
+  tab = open_tab("/?ring=rrrrrrbbbb&penguins=2")
+  for (has_hint, standing) in [(true, "✓ Settled"), (true, "✓ Settled"), (false, "★ No hints")] {
+    tab.reload()
+    if has_hint { tab.click("Hint") }
+    win_first_nest(tab)
+    expect standings_in(tab)[0] == standing
+  }
+}
+
+test "a truce on a homemade ring settles none of the colony's nests" {
+  tab = open_tab("/?ring=bbbbbbrrrr&penguins=2")
+  win_first_nest(tab)
+  expect standings_in(tab) == List.filled(12, Text("In dispute"))
+  tab.click("Build a nest")
+  expect tab.texts(css("dialog h3")) == ["Build a nest"]
+}
+
+test "once every nest is settled, the page opens at the first" {
+  tab = open_tab("/")
+  standings = nests.all.map(nest => "\"{nest.title}\":\"helped\"").join(",")
+  tab.store(:local, "pebble-truce-progress", "\{\"standings\":\{{standings}\}\}")
+  tab.reload()
+  expect tab.texts(css("h2")) == ["Nest 1: First Thaw"]
+  expect standings_in(tab) == List.filled(12, Text("✓ Settled"))
+}
+
+test "the page can still be played if its saved progress is damaged, or there's no room for it" {
+  tab = open_tab("/")
+  if each(true, false) {
+    tab.store(:local, "pebble-truce-progress", `{"standings":{"First Thaw":"unai`)
+  } else {
+    tab.set_storage_full(true)
+  }
+
+  tab.reload()
+  win_first_nest(tab)
+  expect tab.texts(css("#advice")) == ["Truce! Everyone has 3 red and 2 blue."]
 }
