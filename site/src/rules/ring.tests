@@ -1,3 +1,5 @@
+import ./samples { full_ring }
+
 test "a ring knows its flock, its colors and each penguin's share" {
   ring = Ring.parse("rkrrkrkrr", 3) else panic("this ring can be shared")
   expect ring.flock() == [:pip, :mabel, :gus]
@@ -20,4 +22,9 @@ test "an unknown letter is refused" {
 test "a ring has at most 30 pebbles" {
   expect Ring.parse("r".repeat(30), 2) is not none
   expect Ring.parse("r".repeat(32), 2) is none
+}
+
+test "a ring's letters read back as the same ring" (seed: u32, flock_size: FlockSize) {
+  ring = full_ring(seed, flock_size, 5)
+  expect Ring.parse(ring.letters(), flock_size) == ring
 }

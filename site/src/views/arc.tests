@@ -20,6 +20,15 @@ test "an arc that's dragged to a penguin fills its slots, and the extras are cou
   expect tab.count(css("#penguin-pip .filled")) == 0
 }
 
+test "an arc can be dragged to each of four penguins" {
+  tab = open_tab("/?ring=rrrrbbbb&penguins=4")
+  for (name, initial) in [("pip", "P"), ("mabel", "M"), ("gus", "G"), ("tilly", "T")] {
+    carry_arc(tab, 1, "#penguin-{name}")
+    tab.pointer_up()
+    expect owners(tab) == "{initial}?????"
+  }
+}
+
 test "an arc that's dropped on the ice, or let go with Escape, stays with its owner" {
   tab = open_tab("/")
   give_arc(tab, 1, "Pip")

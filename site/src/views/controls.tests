@@ -90,3 +90,16 @@ test "an undo in the middle of a drag ends the drag" {
   tab.pointer_up()
   expect gaps(tab) == [0, 3]
 }
+
+test "a redo in the middle of a drag ends the drag, and takes a hint away" {
+  tab = open_tab("/")
+  place_marker(tab, 2, 2)
+  tab.click("Undo")
+  tab.click("Hint")
+  pull_marker(tab, 1, 0.0, 290.0)
+  expect tab.count(css(".hinted-gap")) == 1
+  tab.press("ctrl+shift+z")
+  tab.point_at(css("#board"), -290.0, 0.0)
+  tab.pointer_up()
+  expect gaps(tab) == [0, 2] and tab.count(css(".hinted-gap")) == 0
+}

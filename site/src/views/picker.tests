@@ -13,6 +13,15 @@ test "any nest can be chosen" {
   expect tab.count(css(".claimant")) == 4 and tab.count(css(".marker")) == 5
 }
 
+test "each nest's link opens that nest" {
+  tab = open_tab("/")
+  for at, nest in nests.all {
+    tab.click("Nests")
+    tab.click(css("#nest-{at + 1}"))
+    expect tab.texts(css("h2")) == ["Nest {at + 1}: {nest.title}"]
+  }
+}
+
 test "a truce is remembered, with a star if there was no hint, and the next visit goes on from it" {
   tab = open_tab("/")
   has_hint = each(false, true)
