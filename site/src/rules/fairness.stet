@@ -6,6 +6,10 @@ import ./ring { Color, Penguin }
 
 // How many pebbles of a color this penguin has, or for none, how many are still in the nest.
 pub fn held(division: Division, owner: Penguin?, color: Color) -> Int {
+  claim result == range_list(0, division.ring.pebbles.size).count(pebble => {
+    division.ring.pebbles[pebble] == color and division.owner_of(pebble) == owner
+  })
+
   count_held(division.handout(), owner, color)
 }
 

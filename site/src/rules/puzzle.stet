@@ -18,7 +18,9 @@ pub type Puzzle {
 }
   // The allowance is always enough: there's no puzzle without a solution to show for it.
   claim @solutions.size >= 1 and @allowance <= max_cuts
-  claim every solution in @solutions { is_solution(solution, @ring, @allowance) }
+  claim every solution in @solutions {
+    solution.ring == @ring and solution.markers.size == @allowance and is_fair(solution)
+  }
   // No fewer cuts would do, and no solution is missing.
   claim takes_at_least(@ring, @allowance)
   claim has_every_solution(@solutions, @ring, @allowance)
