@@ -67,9 +67,38 @@ pub proof fn fair_means_equal(division: Division) {
     }
   }
 
-  prove every color: Color { is_accounted_for(division, color) } by {
-    every_pebble_is_counted_once(division, color)
+  prove every color: Color {
+    has_even_shares(division, color) == is_level(division, color)
+  } by {
+    shares_are_level(division, color)
   }
+}
+
+spec fn has_even_shares(division: Division, color: Color) -> Bool {
+  every penguin in division.ring.flock() {
+    held(division, penguin, color) == division.ring.share(color)
+  }
+}
+
+spec fn is_level(division: Division, color: Color) -> Bool {
+  held(division, none, color) == 0 and every a in division.ring.flock() {
+    every b in division.ring.flock() { held(division, a, color) == held(division, b, color) }
+  }
+}
+
+proof fn shares_are_level(division: Division, color: Color) {
+  claim has_even_shares(division, color) == is_level(division, color) by {
+    cases division.ring.flock_size
+  }
+
+  every_pebble_is_counted_once(division, color)
+  prove every penguin: Penguin {
+    division.ring.flock().has(penguin) == division.ring.is_shared_by(penguin)
+  }
+
+  prove division.ring.flock().has(:pip) and division.ring.flock().has(:mabel)
+  prove division.ring.flock().has(:gus) == (division.ring.flock_size >= 3)
+  prove division.ring.flock().has(:tilly) == (division.ring.flock_size == 4)
 }
 
 // In a fair division, every pebble is with one of the flock, and each of them has some.

@@ -81,6 +81,10 @@ pub fn hint_for(round: Round) -> Hint? {
 
   solution = round.puzzle.solutions.max_by(it => likeness(division, it)) else never
   proof marker_order_is_irrelevant(division, solution)
+  prove every found in round.puzzle.solutions {
+    likeness(division, found) <= likeness(division, solution)
+  }
+
   proof nearest_found_is_nearest(round, solution)
   step = next_move(division, solution) else try next_gift(division, solution)
   Hint { step, solution }
@@ -88,6 +92,8 @@ pub fn hint_for(round: Round) -> Hint? {
 
 // Cuts in the right places count for most, and then arcs that are with the right penguins.
 fn likeness(division: Division, solution: Division) -> (Int, Int) {
+  claim result == (cuts_kept(solution, division), gifts_kept(solution, division))
+
   cuts = division.markers.count(marker => solution.is_cut_at(marker.gap))
   gifts = division.markers.count(marker => solution.markers.has(marker))
   (cuts, gifts)
