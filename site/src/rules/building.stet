@@ -53,7 +53,6 @@ pub fn for_flock(ring: Ring, flock_size: FlockSize) -> Ring {
   prove ring.share(ring.pebbles[0]) >= 1
   var shares: List<Share> = Color.all.map(color => ring.share(color))
   while shares.sum() * flock_size > max_pebbles {
-    invariant shares.size == Color.all.size
     invariant shares.sum() >= 1
     invariant every color: Color { shares[Int(color)] <= ring.share(color) }
     invariant (every color: Color { shares[Int(color)] == ring.share(color) })

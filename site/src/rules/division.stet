@@ -20,7 +20,7 @@ fn may_own(ring: Ring, owner: Penguin?) -> Bool {
   if owner is some(penguin) { ring.is_shared_by(penguin) } else { true }
 }
 
-pub spec fn can_stand(ring: Ring, markers: [Marker]) -> Bool {
+spec fn can_stand(ring: Ring, markers: [Marker]) -> Bool {
   markers.size >= 1
     and (every marker in markers {
       marker.gap < ring.pebbles.size and may_own(ring, marker.owner)
@@ -254,7 +254,6 @@ pub proof fn trimming_keeps_owners(division: Division, trimmed: Division, pebble
   decreases trimmed.steps_from(trimmed.arc_of(pebble), pebble)
   claim trimmed.owner_of(pebble) == division.owner_of(pebble)
 
-  only_markers_change_hands(division, pebble)
   only_markers_change_hands(trimmed, pebble)
   if not trimmed.is_cut_at(pebble) {
     trimming_keeps_owners(

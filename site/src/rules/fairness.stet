@@ -87,18 +87,10 @@ spec fn is_level(division: Division, color: Color) -> Bool {
 }
 
 proof fn shares_are_level(division: Division, color: Color) {
-  claim has_even_shares(division, color) == is_level(division, color) by {
-    cases division.ring.flock_size
-  }
+  claim has_even_shares(division, color) == is_level(division, color)
 
   every_pebble_is_counted_once(division, color)
-  prove every penguin: Penguin {
-    division.ring.flock().has(penguin) == division.ring.is_shared_by(penguin)
-  }
-
   prove division.ring.flock().has(:pip) and division.ring.flock().has(:mabel)
-  prove division.ring.flock().has(:gus) == (division.ring.flock_size >= 3)
-  prove division.ring.flock().has(:tilly) == (division.ring.flock_size == 4)
 }
 
 // In a fair division, every pebble is with one of the flock, and each of them has some.
@@ -113,7 +105,6 @@ pub proof fn fair_means_all_are_served(division: Division) {
   }
 
   fair_means_equal(division)
-  prove division.ring.share(division.ring.pebbles[0]) >= 1
   prove every penguin in division.ring.flock() {
     held(division, penguin, division.ring.pebbles[0]) >= 1
   }

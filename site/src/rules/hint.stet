@@ -81,10 +81,6 @@ pub fn hint_for(round: Round) -> Hint? {
 
   solution = round.puzzle.solutions.max_by(it => likeness(division, it)) else never
   proof marker_order_is_irrelevant(division, solution)
-  prove every found in round.puzzle.solutions {
-    likeness(division, found) <= likeness(division, solution)
-  }
-
   proof nearest_found_is_nearest(round, solution)
   step = next_move(division, solution) else try next_gift(division, solution)
   Hint { step, solution }
@@ -147,11 +143,5 @@ pub proof fn hints_lead_to_a_truce(round: Round) {
       }
   }
 
-  if hint_for(round) is some(hint) {
-    step_comes_nearer(round, hint.step, hint.solution)
-    if hint_for(round.after(hint.step)) is some(next) {
-      prove is_as_near(next.solution, hint.solution, round.after(hint.step).division)
-      all_cuts_are_kept(next.solution, round.after(hint.step).division)
-    }
-  }
+  if hint_for(round) is some(hint) { step_comes_nearer(round, hint.step, hint.solution) }
 }

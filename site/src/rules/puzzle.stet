@@ -1,7 +1,7 @@
 // A ring that the page has solved, with the number of cuts that the player is allowed.
 must not panic
 
-import ./division { Division, Marker, can_stand, trimming_keeps_owners }
+import ./division { Division, Marker, trimming_keeps_owners }
 import ./fairness { fair_means_all_are_served, is_fair }
 import ./ring { Ring }
 import ./search
@@ -58,6 +58,7 @@ pub fn Puzzle.solve(ring: Ring) -> Puzzle? {
   }
 
   for allowance in ring.flock_size..max_cuts + 1 {
+    // The search misses nothing, so an allowance that has been passed over is too small.
     invariant takes_at_least(ring, allowance)
 
     solutions = solutions_of(ring, allowance)
@@ -85,10 +86,6 @@ fn solutions_of(ring: Ring, allowance: Size) -> List<Division> {
   } by {
     if cuts.first_where(it => division.trims_to(it)) is some(markers) {
       trimming_keeps_it_fair(division, markers)
-      if Division.from_markers(ring, markers) is some(trimmed) {
-        prove is_solution(trimmed, ring, allowance)
-        prove solutions.has(trimmed)
-      }
     }
   }
 

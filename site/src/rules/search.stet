@@ -55,7 +55,6 @@ pub fn fair_cuts(ring: Ring, allowance: Int) -> List<List<Marker>> {
   } by {
     fair_division_is_a_deal(division)
     prove start.leads_to(deal_in(division), 0, 1, allowance)
-    prove walk.found.has(deal_in(division)) and namings.has(names_in(division))
   }
 
   cuts_for(walk.found, namings)
@@ -74,15 +73,7 @@ fn cuts_for(deals: [List<Size>], namings: [List<Penguin>]) -> List<List<Marker>>
   }
 
   var cuts = List<List<Marker>>()
-  for at, owners in deals {
-    invariant every division: Division {
-      if is_among(division, deals[..at], namings) {
-        any markers in cuts { division.trims_to(markers) }
-      }
-    }
-
-    cuts += namings.map(names => markers_for(owners, names))
-  }
+  for owners in deals { cuts += namings.map(names => markers_for(owners, names)) }
 
   cuts
 }
@@ -111,21 +102,8 @@ fn Walk.give_next_to(edit self, penguin: Size, served: Int, cuts_left: Int) {
     @found.push(@owners)
   } else {
     spec here = self
-    prove every deal: List<Size> {
-      if (old self).leads_to(deal, penguin, served, cuts_left) {
-        deal[here.owners.size] < min(served + 1, @owed.size)
-          and here.leads_to(
-            deal,
-            deal[here.owners.size],
-            max(served, deal[here.owners.size] + 1),
-            cuts_left - Int(deal[here.owners.size] != penguin),
-          )
-      }
-    }
-
     for next in 0..min(served + 1, @owed.size) {
       invariant identical(self, Walk { ..here, found: @found })
-      invariant every deal in old @found { @found.has(deal) }
       invariant every deal: List<Size> {
         if (old self).leads_to(deal, penguin, served, cuts_left) and deal[here.owners.size] < next {
           @found.has(deal)
@@ -151,7 +129,6 @@ fn Walk.cuts_needed_after(self, penguin: Size) -> Int {
 
   var others = 0
   for other in 1..@owed_in_all.size {
-    invariant 0 <= others < other
     invariant every deal: List<Size> {
       if @is_settled_by(deal, penguin) {
         others
@@ -159,10 +136,6 @@ fn Walk.cuts_needed_after(self, penguin: Size) -> Int {
             + Int(2 < other and is_waiting(deal, @owners.size, 2))
             + Int(3 < other and is_waiting(deal, @owners.size, 3))
       }
-    }
-
-    prove if @owed_in_all[other] > 0 {
-      any color: Color { @owed[other][Int(color)] > 0 }
     }
 
     if other != penguin and @owed_in_all[other] > 0 { others += 1 }
@@ -205,7 +178,6 @@ fn markers_for(owners: [Size], names: [Penguin]) -> List<Marker> {
   prove every division: Division {
     if describes(owners, names, division) { division.trims_to(markers) }
   } by {
-    prove every gap in 0..owners.size { division.changes_hands_at(gap) == is_turn(owners, gap) }
     prove every marker in markers { division.markers.has(marker) } by {
       only_markers_change_hands(division, marker.gap)
     }

@@ -22,14 +22,12 @@ proof fn trimming_keeps_it_fair(division: Division, markers: [Marker]) {
 
   pigeonhole(markers, it => it, division.markers)
   fair_means_all_are_served(division)
-  prove division.ring.flock().has(:pip) and division.ring.flock().has(:mabel)
   if markers.is_empty() {
     prove every pebble in 0..division.ring.pebbles.size {
       division.owner_of(pebble) == division.owner_of(0)
     }
   }
 
-  prove can_stand(division.ring, markers)
   if Division.from_markers(division.ring, markers) is some(trimmed) {
     prove every pebble in 0..division.ring.pebbles.size {
       trimmed.owner_of(pebble) == division.owner_of(pebble)

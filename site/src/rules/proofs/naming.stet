@@ -60,7 +60,6 @@ proof fn fair_division_is_a_deal(division: Division) {
   fair_means_all_are_served(division)
   prove takers.size == ring.pebbles.size
   prove every pebble in 0..takers.size { division.owner_of(pebble) == takers[pebble] }
-  prove describes(deal, names, division)
   prove is_order_of(names, ring.flock())
   pigeonhole(names, it => it, ring.flock())
   pigeonhole(ring.flock(), it => it, names)

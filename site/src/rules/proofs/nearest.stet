@@ -40,7 +40,6 @@ proof fn nearest_found_is_nearest(round: Round, solution: Division) {
     if round.puzzle.solutions.first_where(it => other.markers.all(marker => it.markers.has(marker)))
         is some(found) {
       more_markers_keep_more(found, other, division)
-      prove is_as_near(solution, found, division)
       all_cuts_are_kept(other, division)
       all_cuts_are_kept(solution, division)
     }
@@ -76,7 +75,6 @@ proof fn step_comes_nearer(round: Round, step: Step, solution: Division) {
     :move(marker, gap) => {
       spec gaps = before.markers.map(it => it.gap)
       prove after.markers.map(it => it.gap) == gaps.with_item_at(marker, gap)
-      prove cuts_kept(solution, before) == gaps.count(it => solution.is_cut_at(it))
       prove cuts_kept(solution, after)
         == after.markers.map(it => it.gap).count(it => solution.is_cut_at(it))
     }
@@ -85,8 +83,6 @@ proof fn step_comes_nearer(round: Round, step: Step, solution: Division) {
         == before.markers.with_item_at(arc, Marker { gap: before.markers[arc].gap, owner })
       prove not solution.markers.has(before.markers[arc])
         and solution.markers.has(after.markers[arc])
-      all_cuts_are_kept(solution, before)
-      all_cuts_are_kept(solution, after)
     }
   }
 }
