@@ -46,6 +46,7 @@ pub fn with_fewer(ring: Ring, color: Color) -> Ring? {
 
 // Each penguin's share stays the same, except that the largest shares shrink if there isn't room.
 pub fn for_flock(ring: Ring, flock_size: FlockSize) -> Ring {
+  claim terminates
   claim result.flock_size == flock_size
   claim every color: Color { result.share(color) <= ring.share(color) }
   claim has_same_shares(result, ring) or result.pebbles.size + flock_size > max_pebbles

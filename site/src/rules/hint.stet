@@ -63,6 +63,7 @@ spec fn cuts_will_work(round: Round) -> Bool {
 }
 
 pub fn hint_for(round: Round) -> Hint? {
+  claim terminates
   claim (result is none) == is_fair(round.division)
   claim if result is some(hint) {
     is_solution(hint.solution, round.puzzle.ring, round.puzzle.allowance)

@@ -43,6 +43,10 @@ pub spec fn has_every_solution(solutions: [Division], ring: Ring, allowance: Int
 }
 
 pub fn is_solution(division: Division, ring: Ring, allowance: Int) -> Bool {
+  // The claims about every solution rest on this, so it mustn't leave any out.
+  claim result
+    == (is_fair(division) and division.ring == ring and division.markers.size == allowance)
+
   division.ring == ring and division.markers.size == allowance and is_fair(division)
 }
 
@@ -50,6 +54,7 @@ pub fn is_solution(division: Division, ring: Ring, allowance: Int) -> Bool {
 pub fn Puzzle.solve(ring: Ring) -> Puzzle? {
   claim if result is some(puzzle) { puzzle.ring == ring }
   claim (result is none) == takes_at_least(ring, max_cuts + 1)
+  claim terminates
 
   prove every division: Division {
     if is_fair(division) { division.markers.size >= division.ring.flock_size }
