@@ -20,7 +20,8 @@ It's written in Stet, whose pages are experimental. It has only been tried in Ch
   that's still in the nest counts too, and then both stay there.
 - In place of a drag, tap a piece and then its destination. With a keyboard, the arrows move a
   marker, and a penguin's initial gives it an arc.
-- **Hint** shows one marker to move or, once the cuts will work, one arc to hand over.
+- **Hint** shows one marker to move or, once the cuts will work, one arc to hand over. It
+  heads for the solution that keeps the most of your cuts.
 - **Nests** has twelve rings, and a truce with no hints earns a star. The browser remembers those,
   and whether the sound is on. A reload forgets a half-played ring.
 - **Build** makes your own, with up to 30 pebbles, 5 colors and 4 penguins. The page's address then
@@ -28,33 +29,51 @@ It's written in Stet, whose pages are experimental. It has only been tried in Ch
 
 ## The rules that it keeps
 
-These are proved, for every ring and whatever the player does. The files are in site/src/rules.
+These are proved of the functions in site/src/rules, for every ring that the page takes and every
+way to place the markers and give out the arcs.
 
 | Rule | What's proved | Where |
 |-|-|-|
 | Every pebble goes to exactly one penguin | Each pebble lies in exactly one arc, and goes to that arc's owner. None is lost or counted twice, and a fair division leaves none in the nest. | division.stet, fairness.stet |
 | Fair means equal whole counts | A division is judged fair exactly when nothing is left over and all the penguins have the same number of each color. That's also exactly when all of them are content. | fairness.stet, squawk.stet |
 | The pebbles stay in order | No step changes the ring, or the number of markers, which is the allowance. | round.stet |
-| The allowance is enough | A puzzle can't exist without a fair division that has just that many cuts. The search itself isn't proved: its answers are checked on every call, and only those that pass are kept. | puzzle.stet |
+| A marker only disturbs its own two arcs | A slide changes no arc's owner. After a hop, the two arcs go to whoever had the longer, or in a tie, the one behind. No other pebble changes hands. | division.stet |
+| The allowance is enough, and no more | A puzzle has a fair division with just that many cuts, and there's none with fewer. A ring is refused exactly when it takes over 8. The search misses no solution. That its answers are fair is checked on every call, and only those that pass are kept. | puzzle.stet, search.stet |
+| Every puzzle can be started | Its markers get gaps of their own, and all its arcs are in the nest. | round.stet |
 | A hint belongs to a solution | There's a hint exactly when the division isn't fair. It moves a marker that a fair division within the allowance doesn't use to a free gap that it does, or, once all the cuts match, gives an arc to its owner there. | hint.stet |
-| Every puzzle can be started, and the rules never panic | Nothing in rules/ panics or overflows, so long as the page names a marker, an arc or a gap that exists. That's checked on every call. The build itself reads the twelve nests. | `must not panic`, round.stet |
+| A hint keeps the player's work | No solution at all keeps more of the player's cuts, or as many cuts and more of the arcs' owners. If the cuts already work, it never moves a marker. | hint.stet |
+| The hints lead to a truce | Following one after another takes at most two for each cut. | hint.stet |
+| The builder keeps a ring shareable | More and Fewer change one share by one, and are refused only if the ring would be overfull or empty, or there's none to take. A swap or a shuffle keeps the pebbles. A new flock keeps the shares, unless they don't fit. | building.stet |
+| The rules never panic | Nor do they overflow, so long as they're given a marker, an arc or a gap that exists. | `must not panic`, in each file but nests.stet |
+
+The proofs stop at the edge of rules/. Nothing in state/, views/ or art/ is proved, and that the
+page only names a marker, an arc or a gap that exists is checked on every call. The twelve nests are
+read as the page is built, so a bad one stops the build. Solving and hinting are proved to end, but
+not to be quick.
 
 These are only tested:
 
-- The search finds a division if there is one, and the allowance is the *fewest* cuts. It's compared
-  with trying every deal on rings of up to 12 pebbles, and with a count of the deals on all twelve
-  nests and on 150 rings of the largest size, in up to five colors.
-- Following one hint after another reaches a truce, moving each marker at most once.
-- The builder's changes to a ring.
-- All that the page draws and says, its gestures, undo, links and saved progress.
+- That the page passes the rules what the player did, and shows their answers. Random games with
+  the keyboard, in five colors, are compared with a model after each action, undo and redo too.
+- All else that the page draws and says, its gestures, links, stars and saved progress.
+- Which marker a hint moves first and to which of the missing cuts, and that the hints move each
+  marker and give each arc at most once.
+- That a dragged marker lands in the *nearest* free gap, and an arrow key finds the next one.
+- Which shares shrink for a larger flock.
+- That each of the twelve nests takes at most 8 cuts, and doesn't start with its markers in place.
 
-Nothing checks how the noises sound.
+The search is tested as well as proved, in case a claim says the wrong thing. It's compared with
+trying every deal on rings of up to 12 pebbles, and with a count of the deals on all twelve nests
+and on 150 rings of the largest size, in up to five colors.
+
+Nothing checks how the noises sound, or that they stop when the sound is off.
 
 ## The code
 
 | In site/src | |
 |-|-|
 | rules/ | Plain types and functions, with their claims |
+| rules/proofs/ | The longer proofs about the search, the allowance and the hints |
 | state/ | The round, the piece that's held, the address, progress, keys and sound |
 | views/ | The board, the penguins, the controls and the dialogs, with their page tests |
 | art/ | SVG drawings, which have no state |
