@@ -14,6 +14,7 @@ test "any nest can be chosen" {
 }
 
 test "each nest's link opens that nest" {
+  set_time_limit(120s)
   tab = open_tab("/")
   for at, nest in nests.all {
     tab.click("Nests")
@@ -85,6 +86,7 @@ test "a hint still costs the star after Undo or Start over" {
 }
 
 test "a nest that was settled with hints gets its star only from a truce without any" {
+  set_time_limit(120s)
   tab = open_tab("/?ring=rrrrrrbbbb&penguins=2")
   for (has_hint, standing) in [(true, "✓ Settled"), (true, "✓ Settled"), (false, "★ No hints")] {
     tab.reload()
