@@ -91,3 +91,12 @@ test "an arc wears its owner's color and a tag at its middle, and the owner look
   expect tab.count(css("#penguin-mabel .mood-overloaded")) == 1
   expect tab.count(css("#penguin-pip .mood-short")) == 1
 }
+
+test "the arc that a hint names still shows when it has the keyboard's focus" {
+  tab = open_tab("/")
+  place_marker(tab, 1, 8)
+  tab.press_in(css("#arc-2"), "h")
+  tab.press("shift+tab")
+  expect tab.is_focused(css(".arc.hinted"))
+  expect tab.is_visible(css("#arc-1 .focus-ring")) and not tab.is_visible(css("#arc-2 .focus-ring"))
+}
