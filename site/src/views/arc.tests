@@ -100,3 +100,16 @@ test "the arc that a hint names still shows when it has the keyboard's focus" {
   expect tab.is_focused(css(".arc.hinted"))
   expect tab.is_visible(css("#arc-1 .focus-ring")) and not tab.is_visible(css("#arc-2 .focus-ring"))
 }
+
+test "just the arc that has the keyboard's focus shows it, whoever has it and whether it's held" {
+  tab = open_tab("/?ring=rrbb&penguins=2")
+  tab.press_in("Marker 1", "left")
+  tab.press("shift+tab")
+  for key in ["h", "enter", "p", "h", "enter", "escape", "delete"] {
+    tab.press(key)
+    for (shift, arc) in [("shift+", 1), ("", 2)] {
+      tab.press("{shift}tab")
+      expect [1, 2].filter(it => tab.is_visible(css("#arc-{it} .focus-ring"))) == [arc]
+    }
+  }
+}
