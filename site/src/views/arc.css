@@ -14,6 +14,10 @@ path { fill: none; stroke-linecap: round; transition: stroke 0.2s }
 
 circle { fill: var(--scarf, #66839b) }
 
+/* The edge also shows that an arc is held or hinted at, so the focus has a mark of its own. */
+.focus-ring { display: none; fill: none; stroke: var(--ink); stroke-width: 3 }
+.arc:focus-visible .focus-ring { display: inline }
+
 text {
   fill: #fff;
   font-size: 23px;

@@ -30,6 +30,7 @@ pub view Arc(layout: Layout, arc: Size) {
     <path class="edge" d={path} stroke-width={layout.band_width()}/>
     <path class="band" d={path} stroke-width={layout.band_width() - 8.0}/>
     <g class="tag" transform="translate({tag_center.text()})">
+      <circle class="focus-ring" r="26"/>
       <circle r="20"/>
       <text>{marker.owner?.initial else "?"}</text>
     </g>
