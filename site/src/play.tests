@@ -2,6 +2,7 @@
 import random
 import test_tabs { BrowserTab, css, open_tab }
 import ./gestures { gaps, owners }
+import ./rules/fairness { is_fair }
 import ./rules/hint { hint_for }
 import ./rules/ring { Color, Penguin }
 import ./rules/round { Round, Step }
@@ -22,6 +23,8 @@ fn Game.change_to(edit self, take next: Round) {
 }
 
 fn Game.play(edit self, step: Step) { @change_to(@round().after(step)) }
+
+fn Game.can_start_over(self) -> Bool { @round().division != Round(@round().puzzle).division }
 
 type Action = nudge | give | follow_hint | undo | redo | start_over
 
@@ -71,9 +74,9 @@ fn act(tab: BrowserTab, edit game: Game, edit rng: random.Rng) {
       tab.press_in("Marker 1", "ctrl+shift+z")
       if game.at + 1 < game.rounds.size { game.at += 1 }
     }
-    :start_over => if game.at > 0 {
+    :start_over => if game.can_start_over() {
       tab.press_in("Start over", "enter")
-      game.change_to(game.rounds[0])
+      game.change_to(Round(game.round().puzzle))
     }
   }
 }
@@ -134,4 +137,47 @@ test "the page shows just what's been played, on rings of all five colors" {
   for at, color in game.round().puzzle.ring.pebbles {
     expect tab.count(css(".pebbles > :nth-child({at + 1}) .pebble-{color.name}")) == 1
   }
+}
+
+fn leave_and_return(tab: BrowserTab, address: Str, way: Int) {
+  match way {
+    0 => tab.reload()
+    1 => {
+      tab.press_in("Nests", "enter")
+      tab.press_in(css("#nest-2"), "enter")
+      tab.press_in("Marker 1", "left")
+      tab.back()
+    }
+    else => {
+      // The same pebbles make another puzzle for another flock.
+      tab.visit(address.replace("penguins=2", "penguins=4"))
+      tab.press_in("Marker 1", "left")
+      tab.visit(address)
+    }
+  }
+}
+
+test "however a ring is left, it comes back as it was, or afresh if there was a truce" {
+  set_time_limit(120s)
+  letters = "rbygkgkrbyybrkgrkbgy"
+  address = "/?ring={letters}&penguins=2"
+  tab = open_tab(address)
+  tab.press_in("Sound", "enter")
+  start = Round(puzzle_of(letters, 2))
+  var game = Game { rounds: [start] }
+  var rng = random.new(each(1, 2))
+
+  var truces = 0
+  for turn in 0..12 {
+    for _ in 0..=rng.below(3) { act(tab, edit game, edit rng) }
+
+    is_truce = is_fair(game.round().division)
+    truces += Int(is_truce)
+    leave_and_return(tab, address, turn % 3)
+    game = Game { rounds: [if is_truce { start } else { game.round() }] }
+    _ = expect_shows(tab, game)
+    expect tab.is_enabled("Start over") == game.can_start_over()
+  }
+
+  expect 0 < truces < 12
 }
