@@ -23,7 +23,9 @@ It's written in Stet, whose pages are experimental. It has only been tried in Ch
 - **Hint** shows one marker to move or, once the cuts will work, one arc to hand over. It
   heads for the solution that keeps the most of your cuts.
 - **Nests** has twelve rings, and a truce with no hints earns a star. The browser remembers those,
-  and whether the sound is on. A reload forgets a half-played ring.
+  and whether the sound is on.
+- A half-played ring comes back as it was left, with any hint still counted, but with nothing to
+  undo. If two tabs play the same ring, the last move is the one that's kept.
 - **Build** makes your own, with up to 30 pebbles, 5 colors and 4 penguins. The page's address then
   names the ring, so you can send it to a friend. A ring that takes over 8 cuts is refused.
 

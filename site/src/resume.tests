@@ -1,6 +1,6 @@
 // Leaves a ring half played, and comes back to it.
 import test_tabs { css, open_tab }
-import ./gestures { gaps, give_arc, owners, place_marker }
+import ./gestures { gaps, give_arc, owners, place_marker, win_first_nest }
 
 with test_tabs
 
@@ -17,4 +17,54 @@ test "a half-played ring is still there after a reload, or a look at another nes
   }
 
   expect (gaps(tab), owners(tab)) == ([6, 3], "?M")
+}
+
+test "a hint that was taken before a reload still costs the star" {
+  tab = open_tab("/")
+  hint_at = each("never", "first", "last")
+  if hint_at == "first" { tab.click("Hint") }
+  place_marker(tab, 1, 6)
+  if hint_at == "last" { tab.click("Hint") }
+  tab.reload()
+  win_first_nest(tab)
+  tab.click("Nests")
+  expect tab.texts(css("#nest-1 .standing"))
+    == [if hint_at == "never" { "★ No hints" } else { "✓ Settled" }]
+}
+
+test "Undo, Redo and Start over are saved too" {
+  tab = open_tab("/")
+  place_marker(tab, 1, 6)
+  place_marker(tab, 1, 7)
+  (buttons, gap) = each(("Undo", 6), ("Undo,Redo", 7), ("Start over", 0))
+  for button in buttons.split(',') { tab.click(button) }
+  tab.reload()
+  expect gaps(tab) == [gap, 3]
+}
+
+test "a second tab that plays nothing on a ring doesn't erase the first tab's work on it" {
+  (first, second) = (open_tab("/"), open_tab("/"))
+  place_marker(first, 1, 6)
+  expect gaps(second) == [0, 3]
+  for key in ["h", "ctrl+z", "ctrl+shift+z"] { second.press(key) }
+  second.visit("/?ring=rrbb&penguins=2")
+  place_marker(second, 1, 3)
+  first.reload()
+  expect gaps(first) == [6, 3]
+}
+
+test "saved markers are used only if they fit the ring and its allowance" {
+  tab = open_tab("/")
+  (markers, wanted) = each(
+    (`{"gap":9},{"gap":4,"owner":"pip"}`, [9, 4]),
+    (`{"gap":9},{"gap":4,"owner":"gus"}`, [0, 3]),
+    (`{"gap":10},{"gap":4}`, [0, 3]),
+    (`{"gap":4},{"gap":4}`, [0, 3]),
+    (`{"gap":9},{"gap":4},{"gap":5}`, [0, 3]),
+    (`{"gap":-1`, [0, 3]),
+  )
+  attempt = "\{\"markers\":[{markers}],\"had_hint\":false\}"
+  tab.store(:local, "pebble-truce-unfinished", "\{\"rrrrrrbbbb/2\":{attempt}\}")
+  tab.reload()
+  expect gaps(tab) == wanted
 }

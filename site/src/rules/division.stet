@@ -4,9 +4,11 @@
 // runs clockwise to the next marker. So a marker and its arc have the same index.
 must not panic
 
+import json { Json }
 import ./ring { Color, Penguin, Ring }
 
 pub data Marker { gap: Size, owner: Penguin? = none }
+Marker is Json
 
 pub type Division { pub readonly ring: Ring, pub readonly markers: List<Marker> }
   claim @markers.size >= 1

@@ -1,6 +1,8 @@
 // The rim of a nest: its pebbles in clockwise order, and the penguins who are to share them.
 must not panic
 
+import json { Json }
+
 // A ring of this size still fits a phone, and the page can solve it while the player waits.
 pub const max_pebbles = 30
 
@@ -19,6 +21,8 @@ pub table Penguin | label: Str | initial: Str {
   gus             | "Gus"      | "G"
   tilly           | "Tilly"    | "T"
 }
+
+Penguin is Json
 
 pub type FlockSize = Int where 2 <= it <= 4
 

@@ -33,6 +33,19 @@ pub fn Round.new(take puzzle: Puzzle) -> Round {
   Round { puzzle: Frozen.of(puzzle), division }
 }
 
+// The same puzzle with these markers. It's none unless they fit its ring and its allowance.
+pub fn Round.with_markers(self, markers: [Marker]) -> Round? {
+  claim (result is not none)
+    == (markers.size == @puzzle.allowance
+      and Division.from_markers(@puzzle.ring, markers) is not none)
+  claim if result is some(round) {
+    round.puzzle == @puzzle and round.division.markers == markers
+  }
+
+  if markers.size != @puzzle.allowance { return none }
+  Round { puzzle: @puzzle, division: try Division.from_markers(@puzzle.ring, markers) }
+}
+
 // Whether a step names a marker or an arc, and a gap, that this round has.
 pub fn Round.allows(self, step: Step) -> Bool {
   match step {

@@ -9,14 +9,16 @@ import ./address
 import ./hand
 import ./progress
 import ./sound
+import ./unfinished
 
-pub var round = Round(address.wanted_puzzle)
+pub var round = wanted_round().0
 
 var history = History<Round>.new()
 var wants_hint = false
 var had_hint = false
 
 pub live is_won = is_fair(@round.division)
+pub live can_start_over = @round.division != Round(@round.puzzle).division
 pub live can_undo = @history.can_undo()
 pub live can_redo = @history.can_redo()
 
@@ -27,9 +29,16 @@ task follow_address {
   restart on address.wanted_puzzle.ring
 
   clear_the_table()
-  @had_hint = false
   @history.clear()
-  @round = Round(address.wanted_puzzle)
+  (@round, @had_hint) = wanted_round()
+}
+
+// The address's ring as it was left, and whether it had had a hint.
+fn wanted_round() -> (Round, Bool) {
+  start = Round(address.wanted_puzzle)
+  attempt = unfinished.attempt_at(start.puzzle.ring) else return (start, false)
+  resumed = start.with_markers(attempt.markers) else return (start, false)
+  (resumed, attempt.had_hint)
 }
 
 pub fn play(step: Step) {
@@ -42,18 +51,21 @@ pub fn start_over() { change_to(Round(@round.puzzle)) }
 
 pub fn undo() {
   clear_the_table()
-  @history.undo(edit @round)
+  if @history.undo(edit @round) { save() }
 }
 
 pub fn redo() {
   clear_the_table()
-  @history.redo(edit @round)
+  if @history.redo(edit @round) { save() }
 }
 
 pub fn ask_for_hint() {
   hand.let_go()
   @wants_hint = true
-  if not @is_won { @had_hint = true }
+  if @is_won { return }
+
+  @had_hint = true
+  if @can_start_over { save() }
 }
 
 fn change_to(take next: Round) {
@@ -62,6 +74,17 @@ fn change_to(take next: Round) {
   clear_the_table()
   @history.record(replace(edit @round, next))
   if @is_won { progress.record_truce(@round.puzzle.ring, @had_hint) }
+  save()
+}
+
+// A ring that's settled, or back at its start, begins afresh the next time.
+fn save() {
+  ring = @round.puzzle.ring
+  if @is_won or not @can_start_over { return unfinished.forget(ring) }
+  unfinished.keep(ring, unfinished.Attempt {
+    markers: @round.division.markers,
+    had_hint: @had_hint,
+  })
 }
 
 fn clear_the_table() {

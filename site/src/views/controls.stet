@@ -20,7 +20,7 @@ pub view Controls() {
       <button class="ghost" disabled={not game.can_redo} on.click={game.redo()}>
         <Icon name={icons.redo_2}/><span>"Redo"</span>
       </button>
-      <button class="ghost" disabled={not game.can_undo} on.click={game.start_over()}>
+      <button class="ghost" disabled={not game.can_start_over} on.click={game.start_over()}>
         <Icon name={icons.rotate_ccw}/><span>"Start over"</span>
       </button>
       if not game.is_won {

@@ -1,0 +1,19 @@
+// The rings that have been left half played. These are saved in the browser.
+import json { Json }
+import storage
+import ../rules/division { Marker }
+import ../rules/ring { Ring }
+
+// A hint is saved with the markers that it helped to place, so that it still costs the star.
+pub data Attempt { markers: List<Marker>, had_hint: Bool }
+Attempt is Json
+
+live saved = storage.slot("pebble-truce-unfinished", Map<Text, Attempt>())
+
+fn key_of(ring: Ring) -> Text { "{ring.letters()}/{ring.flock_size}" }
+
+pub fn attempt_at(ring: Ring) -> Attempt? { @saved.value.get(key_of(ring)) }
+
+pub fn keep(ring: Ring, attempt: Attempt) { @saved.change(it => it[key_of(ring)] = attempt) }
+
+pub fn forget(ring: Ring) { _ = @saved.change(it => it.swap_remove(key_of(ring))) }
