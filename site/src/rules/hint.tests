@@ -1,3 +1,4 @@
+import ./nests
 import ./ring { FlockSize, Penguin }
 import ./puzzle { Puzzle }
 import ./samples { puzzle_of, random_ring }
@@ -50,6 +51,25 @@ test "from any muddle, the hints reach a truce, moving each marker and giving ea
 
     round = round.after(hint.step)
   }
+
+  expect is_fair(round.division)
+}
+
+fn nest_at(number: Int, markers: [(Size, Penguin?)]) -> Round {
+  puzzle = Puzzle.solve(nests.all[number - 1].ring) else panic("the nest takes too many cuts")
+  Round(puzzle).with_markers(markers.map(((gap, owner)) => Marker { gap, owner }))
+    else panic("the markers don't fit")
+}
+
+test "a player who is one slide from a truce is shown that slide" {
+  round = nest_at(10, [(2, :mabel), (8, :gus), (15, :pip), (19, :pip), (14, :mabel), (17, :gus)])
+  expect is_fair(round.after(:move(2, 16)).division)
+  expect hint_for(round)?.step == :move(2, 16)
+}
+
+test "a hint doesn't hop a marker, and spoil an arc that's right, where sliding would do" {
+  var round = nest_at(9, [(0, :pip), (6, :mabel), (21, :mabel), (13, :pip)])
+  for _ in 0..3 { round = round.after(hint_for(round)?.step else break) }
 
   expect is_fair(round.division)
 }
