@@ -62,6 +62,16 @@ spec fn cuts_will_work(round: Round) -> Bool {
   }
 }
 
+// Whether moving a marker to this gap makes a truce, with every arc's owner left as it is.
+spec fn is_winning_slide(division: Division, marker: Size, gap: Size) -> Bool {
+  marker < division.markers.size
+    and gap < division.ring.pebbles.size
+    and is_fair(division.moved(marker, gap))
+    and every arc, it in division.markers {
+      division.moved(marker, gap).markers[arc].owner == it.owner
+    }
+}
+
 pub fn hint_for(round: Round) -> Hint? {
   claim terminates
   claim (result is none) == is_fair(round.division)
@@ -76,6 +86,17 @@ pub fn hint_for(round: Round) -> Hint? {
 
   // A player whose cuts already work is never told to move a marker.
   claim if cuts_will_work(round) { result?.step is not some(:move(_, _)) }
+
+  // Otherwise, a player who is one slide from a truce gets a hint that makes one.
+  claim if result is some(hint) and not cuts_will_work(round) {
+    every marker: Size {
+      every gap: Size {
+        if is_winning_slide(round.division, marker, gap) {
+          is_fair(round.after(hint.step).division)
+        }
+      }
+    }
+  }
 
   division = round.division
   if is_fair(division) { return none }
@@ -98,11 +119,23 @@ fn likeness(division: Division, solution: Division) -> (Int, Int) {
 
 // Sends the first marker that's out of place to the nearest gap that needs one.
 fn next_move(division: Division, solution: Division) -> Step? {
-  require division.markers.size == solution.markers.size
+  require division.ring == solution.ring, division.markers.size == solution.markers.size
   claim if result is some(step) {
     step is :move(_, _) and belongs_to(solution, step, division)
   } else {
     has_cuts_of(division, solution) and has_cuts_of(solution, division)
+  }
+
+  // No other move toward the solution would leave more arcs with the right penguins.
+  claim if result is some(:move(marker, gap)) {
+    every other: Size {
+      every to: Size {
+        if belongs_to(solution, :move(other, to), division) {
+          gifts_kept(solution, division.moved(other, to))
+            <= gifts_kept(solution, division.moved(marker, gap))
+        }
+      }
+    }
   }
 
   proof cuts_match_both_ways(division, solution)
