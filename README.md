@@ -43,7 +43,7 @@ way to place the markers and give out the arcs.
 | The allowance is enough, and no more | A puzzle has a fair division with just that many cuts, and there's none with fewer. A ring is refused exactly when it takes over 8. The search misses no solution. That its answers are fair is checked on every call, and only those that pass are kept. | puzzle.stet, search.stet |
 | Every puzzle can be started | Its markers get gaps of their own, and all its arcs are in the nest. | round.stet |
 | A hint belongs to a solution | There's a hint exactly when the division isn't fair. It moves a marker that a fair division within the allowance doesn't use to a free gap that it does, or, once all the cuts match, gives an arc to its owner there. | hint.stet |
-| A hint keeps the player's work | No solution at all keeps more of the player's cuts, or as many cuts and more of the arcs' owners. If the cuts already work, it never moves a marker. | hint.stet |
+| A hint heads for the nearest solution | No solution at all keeps more of the player's cuts, or as many cuts and more of the arcs' owners. If the cuts already work, it never moves a marker. Otherwise, if one slide would make a truce, so does the hint. No other move toward its solution leaves more arcs with the right penguins, though a hop may still take an arc from its owner. | hint.stet |
 | The hints lead to a truce | Following one after another takes at most two for each cut. | hint.stet |
 | The builder keeps a ring shareable | More and Fewer change one share by one, and are refused only if the ring would be overfull or empty, or there's none to take. A swap or a shuffle keeps the pebbles. A new flock keeps the shares, unless they don't fit. | building.stet |
 | The rules never panic | Nor do they overflow, so long as they're given a marker, an arc or a gap that exists. | `must not panic`, in each file but nests.stet |
@@ -58,7 +58,7 @@ These are only tested:
 - That the page passes the rules what the player did, and shows their answers. Random games with
   the keyboard, in five colors, are compared with a model after each action, undo and redo too.
 - All else that the page draws and says, its gestures, links, stars and saved progress.
-- Which marker a hint moves first and to which of the missing cuts, and that the hints move each
+- Which move a hint picks where several leave as many arcs right, and that the hints move each
   marker and give each arc at most once.
 - That a dragged marker lands in the *nearest* free gap, and an arrow key finds the next one.
 - Which shares shrink for a larger flock.

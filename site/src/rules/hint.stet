@@ -72,6 +72,12 @@ spec fn is_winning_slide(division: Division, marker: Size, gap: Size) -> Bool {
     }
 }
 
+spec fn has_winning_slide(division: Division) -> Bool {
+  any marker: Size {
+    any gap: Size { is_winning_slide(division, marker, gap) }
+  }
+}
+
 pub fn hint_for(round: Round) -> Hint? {
   claim terminates
   claim (result is none) == is_fair(round.division)
@@ -88,24 +94,51 @@ pub fn hint_for(round: Round) -> Hint? {
   claim if cuts_will_work(round) { result?.step is not some(:move(_, _)) }
 
   // Otherwise, a player who is one slide from a truce gets a hint that makes one.
-  claim if result is some(hint) and not cuts_will_work(round) {
-    every marker: Size {
-      every gap: Size {
-        if is_winning_slide(round.division, marker, gap) {
-          is_fair(round.after(hint.step).division)
-        }
-      }
-    }
+  claim if result is some(hint)
+      and has_winning_slide(round.division)
+      and not cuts_will_work(round) {
+    is_fair(round.after(hint.step).division)
   }
 
   division = round.division
   if is_fair(division) { return none }
 
-  solution = round.puzzle.solutions.max_by(it => likeness(division, it)) else never
+  solution = nearest_solution(round)
   proof marker_order_is_irrelevant(division, solution)
   proof nearest_found_is_nearest(round, solution)
   step = next_move(division, solution) else try next_gift(division, solution)
+  proof winning_slide_is_hinted(round, solution, step)
   Hint { step, solution }
+}
+
+// Whether one move puts every cut where the solution has it, and every arc with the right penguin.
+spec fn is_one_move_from(solution: Division, division: Division) -> Bool {
+  solution.ring == division.ring and any marker: Size {
+    any gap: Size {
+      belongs_to(solution, :move(marker, gap), division)
+        and gifts_kept(solution, division.moved(marker, gap)) == division.markers.size
+    }
+  }
+}
+
+spec fn is_best_found(solution: Division, round: Round) -> Bool {
+  round.puzzle.solutions.has(solution) and every found in round.puzzle.solutions {
+    is_as_near(solution, found, round.division)
+      and if is_as_near(found, solution, round.division)
+          and is_one_move_from(found, round.division) {
+            is_one_move_from(solution, round.division)
+          }
+  }
+}
+
+// Among solutions that are equally near, it's the one whose next move does the most good.
+fn nearest_solution(round: Round) -> Division {
+  claim is_best_found(result, round)
+
+  division = round.division
+  best = round.puzzle.solutions.map(it => likeness(division, it)).max() else never
+  nearest = round.puzzle.solutions.filter(it => likeness(division, it) == best)
+  nearest.max_by(it => merit_of_next_move(division, it)) else never
 }
 
 // Cuts in the right places count for most, and then arcs that are with the right penguins.
@@ -117,7 +150,21 @@ fn likeness(division: Division, solution: Division) -> (Int, Int) {
   (cuts, gifts)
 }
 
-// Sends the first marker that's out of place to the nearest gap that needs one.
+// No other move toward the solution would leave more arcs with the right penguins.
+spec fn is_best_move(solution: Division, division: Division, marker: Size, gap: Size) -> Bool {
+  solution.ring == division.ring
+    and belongs_to(solution, :move(marker, gap), division)
+    and every other: Size {
+      every to: Size {
+        if belongs_to(solution, :move(other, to), division) {
+          gifts_kept(solution, division.moved(other, to))
+            <= gifts_kept(solution, division.moved(marker, gap))
+        }
+      }
+    }
+}
+
+// Sends a marker that's out of place to a gap that needs one.
 fn next_move(division: Division, solution: Division) -> Step? {
   require division.ring == solution.ring, division.markers.size == solution.markers.size
   claim if result is some(step) {
@@ -126,24 +173,62 @@ fn next_move(division: Division, solution: Division) -> Step? {
     has_cuts_of(division, solution) and has_cuts_of(solution, division)
   }
 
-  // No other move toward the solution would leave more arcs with the right penguins.
-  claim if result is some(:move(marker, gap)) {
-    every other: Size {
-      every to: Size {
-        if belongs_to(solution, :move(other, to), division) {
-          gifts_kept(solution, division.moved(other, to))
-            <= gifts_kept(solution, division.moved(marker, gap))
-        }
-      }
+  claim if result is some(:move(marker, gap)) { is_best_move(solution, division, marker, gap) }
+
+  proof cuts_match_both_ways(division, solution)
+  moves = moves_toward(division, solution)
+  prove every move in moves { belongs_to(solution, :move(move.0, move.1), division) }
+  (marker, gap) = try moves.max_by(((from, to)) => merit(division, solution, from, to))
+  :move(marker, gap)
+}
+
+// A hop can take an arc from its owner. So what counts most is the arcs that a move leaves with the
+// right penguins, and then that it changes no owner. Failing those, the first marker goes to the
+// nearest gap.
+type Merit = (Int, Bool, Int, Int)
+
+fn merit(division: Division, solution: Division, marker: Size, gap: Size) -> Merit {
+  require marker < division.markers.size, gap < division.ring.pebbles.size
+  claim result.0 == gifts_kept(solution, division.moved(marker, gap))
+
+  after = division.moved(marker, gap)
+  keeps_owners = after.markers.map(it => it.owner) == division.markers.map(it => it.owner)
+  way = distance(division.markers[marker].gap, gap, division.ring.pebbles.size)
+  (likeness(after, solution).1, keeps_owners, -marker, -way)
+}
+
+// Each marker that's out of place, with each gap that needs one.
+fn moves_toward(division: Division, solution: Division) -> List<(Size, Size)> {
+  claim every marker: Size {
+    every gap: Size {
+      result.has((marker, gap)) == belongs_to(solution, :move(marker, gap), division)
     }
   }
 
-  proof cuts_match_both_ways(division, solution)
-  marker = try division.markers.find_where(it => not solution.is_cut_at(it.gap))
-  from = division.markers[marker].gap
   missing = solution.markers.filter(it => not division.is_cut_at(it.gap))
-  nearest = try missing.min_by(it => distance(from, it.gap, division.ring.pebbles.size))
-  :move(marker, nearest.gap)
+  var moves = List<(Size, Size)>()
+  for at, stray in division.markers {
+    invariant every marker: Size {
+      every gap: Size {
+        moves.has((marker, gap))
+          == (marker < at and belongs_to(solution, :move(marker, gap), division))
+      }
+    }
+
+    if not solution.is_cut_at(stray.gap) { moves += missing.map(it => (at, it.gap)) }
+  }
+
+  moves
+}
+
+// If the cuts are already the solution's, there's no move to tell it apart from another.
+fn merit_of_next_move(division: Division, solution: Division) -> Merit {
+  require division.ring == solution.ring, division.markers.size == solution.markers.size
+  claim result.0 <= division.markers.size
+  claim (result.0 == division.markers.size) == is_one_move_from(solution, division)
+
+  some(:move(marker, gap)) = next_move(division, solution) else return (0, true, 0, 0)
+  merit(division, solution, marker, gap)
 }
 
 fn next_gift(division: Division, solution: Division) -> Step? {

@@ -73,3 +73,8 @@ test "a hint doesn't hop a marker, and spoil an arc that's right, where sliding 
 
   expect is_fair(round.division)
 }
+
+test "of two solutions that are equally near, a hint heads for the one with the shorter slide" {
+  round = nest_at(3, [(1, :gus), (9, :pip), (6, :mabel)])
+  expect hint_for(round)?.step == :move(0, 2)
+}

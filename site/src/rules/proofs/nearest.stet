@@ -86,3 +86,82 @@ proof fn step_comes_nearer(round: Round, step: Step, solution: Division) {
     }
   }
 }
+
+// The truce that a slide makes is among the nearest solutions, and a move toward it leaves every
+// arc with the right penguin. So the move that's chosen does too.
+proof fn winning_slide_is_hinted(round: Round, solution: Division, step: Step) {
+  require is_best_found(solution, round), not is_fair(round.division)
+  require round.allows(step), belongs_to(solution, step, round.division)
+  require if step is :move(marker, gap) { is_best_move(solution, round.division, marker, gap) }
+  claim if has_winning_slide(round.division) and not cuts_will_work(round) {
+    is_fair(round.after(step).division)
+  }
+
+  spec division = round.division
+  prove every marker: Size {
+    every gap: Size {
+      if is_winning_slide(division, marker, gap) and not cuts_will_work(round) {
+        is_one_move_from(solution, division)
+      }
+    }
+  } by {
+    winning_slide_is_not_missed(round, solution, marker, gap)
+  }
+
+  if step is :move(marker, gap) { best_move_finishes(solution, division, marker, gap) }
+}
+
+proof fn winning_slide_is_not_missed(round: Round, solution: Division, marker: Size, gap: Size) {
+  require is_best_found(solution, round), not is_fair(round.division)
+  require is_winning_slide(round.division, marker, gap), not cuts_will_work(round)
+  claim is_one_move_from(solution, round.division)
+
+  spec division = round.division
+  spec won = division.moved(marker, gap)
+  prove is_solution(won, round.puzzle.ring, round.puzzle.allowance)
+  prove any found in round.puzzle.solutions { won.markers.all(it => found.markers.has(it)) }
+  if round.puzzle.solutions.first_where(found => won.markers.all(it => found.markers.has(it)))
+      is some(found) {
+    slide_comes_all_the_way(division, found, marker, gap)
+    all_cuts_are_kept(solution, division)
+    gifts_are_cuts(solution, division)
+    gifts_are_cuts(found, division)
+    prove is_as_near(found, solution, division)
+  }
+}
+
+proof fn slide_comes_all_the_way(division: Division, solution: Division, marker: Size, gap: Size) {
+  require division.ring == solution.ring, division.markers.size == solution.markers.size
+  require is_winning_slide(division, marker, gap), not is_fair(division)
+  require every it in division.moved(marker, gap).markers { solution.markers.has(it) }
+  claim gifts_kept(solution, division) >= division.markers.size - 1
+  claim is_one_move_from(solution, division)
+
+  spec won = division.moved(marker, gap)
+  prove not division.is_cut_at(gap)
+  cuts_match_both_ways(solution, won)
+  prove not won.is_cut_at(division.markers[marker].gap)
+  prove belongs_to(solution, :move(marker, gap), division)
+  prove gifts_kept(solution, won) == division.markers.size
+  prove division.markers == won.markers.with_item_at(marker, division.markers[marker])
+}
+
+proof fn gifts_are_cuts(solution: Division, division: Division) {
+  claim gifts_kept(solution, division) <= cuts_kept(solution, division)
+}
+
+proof fn best_move_finishes(solution: Division, division: Division, marker: Size, gap: Size) {
+  require division.markers.size == solution.markers.size
+  require is_best_move(solution, division, marker, gap)
+  claim if is_one_move_from(solution, division) {
+    is_fair(division.moved(marker, gap)) == is_fair(solution)
+  }
+
+  spec after = division.moved(marker, gap)
+  if is_one_move_from(solution, division) {
+    prove gifts_kept(solution, after) == after.markers.size
+    prove every it in after.markers { solution.markers.has(it) }
+    cuts_match_both_ways(solution, after)
+    marker_order_is_irrelevant(after, solution)
+  }
+}
