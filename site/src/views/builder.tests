@@ -1,4 +1,4 @@
-import test_tabs { css, open_tab }
+import test_tabs { BrowserTab, css, open_tab }
 
 with test_tabs
 
@@ -45,4 +45,37 @@ test "Shuffle changes the order, and keeps the shares" {
   expect tab.texts(css(".share")) == ["4", "3", "2", "0", "0"]
   tab.click("Play this ring")
   expect tab.address().starts_with("/?ring=") and not tab.address().contains("rrrbbrbyyrbyrbbyrr")
+}
+
+// The flock, and the pebbles in order.
+fn draft_in(tab: BrowserTab) -> (List<Text>, List<Text>) {
+  pebbles = List.filled_by(tab.count(css(".preview svg > g")), at => {
+    tab.name_of(css(".preview svg > g:nth-of-type({at + 1})"))
+  })
+
+  (tab.texts(css(".segmented [aria-pressed=true]")), pebbles)
+}
+
+test "a ring that's being built is still there after a reload" {
+  tab = open_tab("/")
+  tab.click("Build")
+  tab.click("More green")
+  tab.click("Pebble 1, red")
+  tab.click("Pebble 20, green")
+  built = draft_in(tab)
+  tab.reload()
+  tab.click("Build")
+  expect draft_in(tab) == built
+}
+
+test "a ring that was arranged by hand can be had back after trying another flock" {
+  tab = open_tab("/")
+  tab.click("Build")
+  tab.click("Pebble 1, red")
+  tab.click("Pebble 4, blue")
+  arranged = draft_in(tab)
+  tab.click("4 penguins")
+  expect draft_in(tab) != arranged
+  tab.click("Undo the change")
+  expect draft_in(tab) == arranged
 }
