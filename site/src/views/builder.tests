@@ -1,3 +1,4 @@
+import random
 import test_tabs { BrowserTab, css, open_tab }
 
 with test_tabs
@@ -78,4 +79,44 @@ test "a ring that was arranged by hand can be had back after trying another floc
   expect draft_in(tab) != arranged
   tab.click("Undo the change")
   expect draft_in(tab) == arranged
+}
+
+fn change_at_random(tab: BrowserTab, edit rng: random.Rng) {
+  color = ["red", "blue", "gold", "green", "black"][rng.below(5)]
+  pebble = css(".preview svg > g:nth-of-type({rng.between(1, 2)})")
+  control = [
+    "Shuffle",
+    "{rng.between(2, 4)} penguins",
+    "More {color}",
+    "Fewer {color}",
+    pebble,
+  ][rng.below(5)]
+  if tab.is_enabled(control) { tab.click(control) }
+}
+
+test "every ring that the builder has shown can be had back, and the last outlasts a reload" {
+  tab = open_tab("/")
+  tab.click("Build")
+  var rng = random.new(each(0..4))
+  var shown = List.filled(1, draft_in(tab))
+  for _ in 0..15 {
+    change_at_random(tab, edit rng)
+    if draft_in(tab) != shown.last() { shown.push(draft_in(tab)) }
+  }
+
+  expect shown.size > 3
+  for earlier in reverse shown[..shown.size - 1] {
+    tab.click("Undo the change")
+    expect draft_in(tab) == earlier
+  }
+
+  expect tab.is_disabled("Undo the change")
+  for later in shown[1..shown.size - 1] {
+    tab.click("Redo the change")
+    expect draft_in(tab) == later
+  }
+
+  tab.reload()
+  tab.click("Build")
+  expect draft_in(tab) == shown[shown.size - 2]
 }
