@@ -27,7 +27,9 @@ It's written in Stet, whose pages are experimental. It has only been tried in Ch
 - A half-played ring comes back as it was left, with any hint still counted, but with nothing to
   undo. If two tabs play the same ring, the last move is the one that's kept.
 - **Build** makes your own, with up to 30 pebbles, 5 colors and 4 penguins. The page's address then
-  names the ring, so you can send it to a friend. A ring that takes over 8 cuts is refused.
+  names the ring, so you can send it to a friend. A ring that takes over 8 cuts is refused. The
+  browser keeps the one ring that you're building. Changing the flock shuffles it, and any change can
+  be undone until a reload, or until another tab changes it.
 
 ## The rules that it keeps
 
@@ -76,7 +78,7 @@ Nothing checks how the noises sound, or that they stop when the sound is off.
 |-|-|
 | rules/ | Plain types and functions, with their claims |
 | rules/proofs/ | The longer proofs about the search, the allowance and the hints |
-| state/ | The round, the piece that's held, the address, progress, keys and sound |
+| state/ | The round, the piece that's held, the address, what's saved, keys and sound |
 | views/ | The board, the penguins, the controls and the dialogs, with their page tests |
 | art/ | SVG drawings, which have no state |
 

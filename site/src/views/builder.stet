@@ -7,40 +7,22 @@ import ../rules/building
 import ../rules/puzzle { Puzzle, max_cuts }
 import ../rules/ring { Color, FlockSize, Ring, max_pebbles }
 import ../state/address
+import ../state/draft
 import ./panel { Panel }
 
-// The draft outlasts the dialog, so that it can be played and then changed some more.
-var draft = Ring.parse("rrrbbrbyyrbyrbbyrr", 2) else never
-
-// The first pebble of a swap.
-var picked: Size? = none
-
-fn change_to(take ring: Ring) {
-  @draft = ring
-  @picked = none
-}
-
 fn shuffle(ring: Ring) {
-  change_to(building.shuffled(ring, Random.below(1_000_000_000)))
+  draft.change_to(building.shuffled(ring, Random.below(1_000_000_000)))
 }
 
 fn choose_flock(size: FlockSize) {
-  if size != @draft.flock_size { shuffle(building.for_flock(@draft, size)) }
-}
-
-fn pick(pebble: Size) {
-  if @picked is some(first) {
-    change_to(building.swapped(@draft, first, pebble))
-  } else {
-    @picked = pebble
-  }
+  if size != draft.ring.flock_size { shuffle(building.for_flock(draft.ring, size)) }
 }
 
 pub view Builder(on.close) {
-  live allowance = Puzzle.solve(@draft)?.allowance
+  live allowance = Puzzle.solve(draft.ring)?.allowance
 
   fn play() {
-    router.push(address.link_to(@draft))
+    router.push(address.link_to(draft.ring))
     on.close()
   }
 
@@ -61,14 +43,30 @@ pub view Builder(on.close) {
         <p>"Pebbles for each penguin"</p>
         for color in Color.all { <ShareStepper color={color}/> }
         <small id="room">
-          "{@draft.pebbles.size} pebbles, of at most {max_pebbles}. Press two to swap them."
+          "{draft.ring.pebbles.size} pebbles, of at most {max_pebbles}. Press two to swap them."
         </small>
         <div class="row">
-          <button on.click={shuffle(@draft)}><Icon name={icons.shuffle}/>"Shuffle"</button>
-          <button class="primary end" disabled={@allowance is none} on.click={play()}>
-            "Play this ring"
+          <button on.click={shuffle(draft.ring)}><Icon name={icons.shuffle}/>"Shuffle"</button>
+          <button
+            class="icon end"
+            aria-label="Undo the change"
+            disabled={not draft.can_undo}
+            on.click={draft.undo()}
+          >
+            <Icon name={icons.undo_2}/>
+          </button>
+          <button
+            class="icon"
+            aria-label="Redo the change"
+            disabled={not draft.can_redo}
+            on.click={draft.redo()}
+          >
+            <Icon name={icons.redo_2}/>
           </button>
         </div>
+        <button class="primary" disabled={@allowance is none} on.click={play()}>
+          "Play this ring"
+        </button>
         <small>"To challenge a friend, play it and send them the page’s address."</small>
       </div>
     </div>
@@ -77,16 +75,16 @@ pub view Builder(on.close) {
 
 view DraftRing() {
   <svg viewBox="-320 -320 640 640" role="group" aria-label="Your ring">
-    for at, color in @draft.pebbles key at {
+    for at, color in draft.ring.pebbles key at {
       <g
-        transform={placement(at, @draft.pebbles.size)}
+        transform={placement(at, draft.ring.pebbles.size)}
         role="button"
         tabindex="0"
         aria-label="Pebble {at + 1}, {color.name}"
-        aria-pressed={@picked == at}
-        on.click={pick(at)}
-        on.keydown.enter={pick(at)}
-        on.keydown.space.prevent={pick(at)}
+        aria-pressed={draft.picked == at}
+        on.click={draft.pick(at)}
+        on.keydown.enter={draft.pick(at)}
+        on.keydown.space.prevent={draft.pick(at)}
       >
         <circle r="68"/>
         <Pebble color={color}/>
@@ -102,7 +100,7 @@ view FlockChoice() {
       for size in 2..=4 {
         <button
           aria-label="{size} penguins"
-          aria-pressed={@draft.flock_size == size}
+          aria-pressed={draft.ring.flock_size == size}
           on.click={choose_flock(size)}
         >
           "{size}"
@@ -116,11 +114,11 @@ view ShareStepper(color: Color) {
   <div class="setting stepper">
     <PebbleIcon color={color}/>
     <span>{color.name}</span>
-    <StepButton label="Fewer {color.name}" outcome={building.with_fewer(@draft, color)}>
+    <StepButton label="Fewer {color.name}" outcome={building.with_fewer(draft.ring, color)}>
       <Icon name={icons.minus}/>
     </StepButton>
-    <b class="share">"{@draft.share(color)}"</b>
-    <StepButton label="More {color.name}" outcome={building.with_more(@draft, color)}>
+    <b class="share">"{draft.ring.share(color)}"</b>
+    <StepButton label="More {color.name}" outcome={building.with_more(draft.ring, color)}>
       <Icon name={icons.plus}/>
     </StepButton>
   </div>
@@ -131,7 +129,7 @@ view StepButton(label: Str, outcome: Ring?, children: view()) {
     class="icon small"
     aria-label={label}
     disabled={outcome is none}
-    on.click={if outcome is some(ring) { change_to(ring) }}
+    on.click={if outcome is some(ring) { draft.change_to(ring) }}
   >
     children()
   </button>

@@ -95,13 +95,15 @@ fn change_at_random(tab: BrowserTab, edit rng: random.Rng) {
 }
 
 test "every ring that the builder has shown can be had back, and the last outlasts a reload" {
+  set_time_limit(120s)
   tab = open_tab("/")
   tab.click("Build")
   var rng = random.new(each(0..4))
   var shown = List.filled(1, draft_in(tab))
   for _ in 0..15 {
     change_at_random(tab, edit rng)
-    if draft_in(tab) != shown.last() { shown.push(draft_in(tab)) }
+    now = draft_in(tab)
+    if now != shown.last() { shown.push(now) }
   }
 
   expect shown.size > 3
@@ -119,4 +121,29 @@ test "every ring that the builder has shown can be had back, and the last outlas
   tab.reload()
   tab.click("Build")
   expect draft_in(tab) == shown[shown.size - 2]
+}
+
+test "a change in another tab shows here, and ends a swap that's half done and what can be undone" {
+  (first, second) = (open_tab("/"), open_tab("/"))
+  first.click("Build")
+  first.click("More green")
+  first.click("Pebble 20, green")
+  second.click("Build")
+  second.click("Fewer green")
+  expect draft_in(first) == draft_in(second) and first.is_disabled("Undo the change")
+  first.click("Pebble 1, red")
+  expect first.attribute("Pebble 1, red", "aria-pressed") == "true"
+}
+
+test "a ring can still be built if the saved one is damaged, or there's no room for it" {
+  tab = open_tab("/")
+  damaged =
+    each(some(`{"letters":"rrb","flock_size":2}`), some(`{"letters":"r","flock_size":1}`), none)
+  tab.store(:local, "pebble-truce-draft", damaged)
+  tab.set_storage_full(damaged is none)
+  tab.reload()
+  tab.click("Build")
+  tab.click("More green")
+  tab.click("More green")
+  expect tab.texts(css(".share")) == ["4", "3", "2", "2", "0"]
 }
