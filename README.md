@@ -59,7 +59,8 @@ These are only tested:
 
 - That the page passes the rules what the player did, and shows their answers. Random games with
   the keyboard, in five colors, are compared with a model after each action, undo and redo too.
-- All else that the page draws and says, its gestures, links, stars and saved progress.
+- All else that the page draws and says, its gestures, links, stars and what it saves.
+- Which noise a step makes, and that none starts while the sound is off.
 - Which move a hint picks where several leave as many arcs right, and that the hints move each
   marker and give each arc at most once.
 - That a dragged marker lands in the *nearest* free gap, and an arrow key finds the next one.
@@ -70,7 +71,7 @@ The search is tested as well as proved, in case a claim says the wrong thing. It
 trying every deal on rings of up to 12 pebbles, and with a count of the deals on all twelve nests
 and on 150 rings of the largest size, in up to five colors.
 
-Nothing checks how the noises sound, or that they stop when the sound is off.
+Nothing checks how the noises sound.
 
 ## The code
 

@@ -3,6 +3,7 @@ import widgets/toasts
 import ./art/scenery { Scenery }
 import ./state/game
 import ./state/keys
+import ./state/speaker { BrowserSpeaker, Speaker }
 import ./views/arc { CarriedArc }
 import ./views/board { Board }
 import ./views/controls { Controls }
@@ -11,6 +12,8 @@ import ./views/heading { Heading }
 
 // This lets the page be served from any folder.
 const config = site.Config { base: "./" }
+
+with Speaker = BrowserSpeaker {}
 
 view Page() {
   <div class="page" on.keydown={keys.press(event)}>

@@ -1,17 +1,11 @@
 // The game's noises, which are all synthesized.
-import browser
 import storage
 import ../rules/ring { Penguin }
+import ./speaker { Note, Speaker }
 
 live setting = storage.slot("pebble-truce-sound", true)
 
 pub live is_on = @setting.value
-
-// A browser allows sound only after a click or a key press, so this is made for the first noise.
-var audio: AudioContext? = none
-
-// A note that slides from one pitch to another. Pitches are in hertz, and times in seconds.
-data Note { from: F64, to: F64, length: F64, delay: F64 = 0.0, is_harsh: Bool = false }
 
 table voice_of(penguin: Penguin) -> F64 {
   :pip   => 520.0
@@ -42,22 +36,5 @@ pub fn fanfare() {
 }
 
 fn play(note: Note) {
-  if not @is_on { return }
-  if @audio is none and window.supports("AudioContext") { @audio = AudioContext() }
-  context = @audio else return
-  start = context.current_time + note.delay
-  end = start + note.length
-
-  tone = OscillatorNode(context, type: if note.is_harsh { :sawtooth } else { :triangle })
-  tone.frequency.set_value_at_time(note.from, start)
-  tone.frequency.exponential_ramp_to_value_at_time(note.to, end)
-
-  volume = GainNode(context)
-  volume.gain.set_value_at_time(if note.is_harsh { 0.06 } else { 0.14 }, start)
-  volume.gain.exponential_ramp_to_value_at_time(0.002, end)
-
-  tone.connect(volume)
-  volume.connect(context.destination)
-  tone.start(start)
-  tone.stop(end)
+  if @is_on { Speaker.play(note) }
 }
