@@ -47,7 +47,7 @@ way to place the markers and give out the arcs.
 | A hint belongs to a solution | There's a hint exactly when the division isn't fair. It moves a marker that a fair division within the allowance doesn't use to a free gap that it does, or, once all the cuts match, gives an arc to its owner there. | hint.stet |
 | A hint heads for the nearest solution | No solution at all keeps more of the player's cuts, or as many cuts and more of the arcs' owners. If the cuts already work, it never moves a marker. Otherwise, if one slide would make a truce, so does the hint. No other move toward its solution leaves more arcs with the right penguins, though a hop may still take an arc from its owner. | hint.stet |
 | The hints lead to a truce | Following one after another takes at most two for each cut. | hint.stet |
-| The builder keeps a ring shareable | More and Fewer change one share by one, and are refused only if the ring would be overfull or empty, or there's none to take. A swap or a shuffle keeps the pebbles. A new flock keeps the shares, unless they don't fit. | building.stet |
+| The builder keeps a ring shareable | More and Fewer change one share by one, and are refused only if the ring would be overfull or empty, or there's none to take. The other colors stay in order. A swap or a shuffle keeps the pebbles. A new flock keeps the shares, unless they don't fit, and never loses a color. | building.stet |
 | The rules never panic | Nor do they overflow, so long as they're given a marker, an arc or a gap that exists. | `must not panic`, in each file but nests.stet |
 
 The proofs stop at the edge of rules/. Nothing in state/, views/ or art/ is proved, and that the

@@ -6,10 +6,18 @@ import ./ring { Color, FlockSize, Ring, Share, max_pebbles }
 
 spec fn count_in(pebbles: [Color], color: Color) -> Int { pebbles.count(pebble => pebble == color) }
 
+spec fn others_in(pebbles: [Color], color: Color) -> [Color] {
+  pebbles.filter(pebble => pebble != color)
+}
+
 spec fn has_changed_share(after: Ring, before: Ring, color: Color, change: Int) -> Bool {
   after.flock_size == before.flock_size and every other: Color {
     after.share(other) == before.share(other) + if other == color { change } else { 0 }
   }
+}
+
+spec fn keeps_order_of_others(after: Ring, before: Ring, color: Color) -> Bool {
+  others_in(after.pebbles, color) == others_in(before.pebbles, color)
 }
 
 spec fn has_same_shares(a: Ring, b: Ring) -> Bool {
@@ -20,6 +28,7 @@ spec fn has_same_shares(a: Ring, b: Ring) -> Bool {
 pub fn with_more(ring: Ring, color: Color) -> Ring? {
   claim (result is none) == (ring.pebbles.size + ring.flock_size > max_pebbles)
   claim if result is some(more) { has_changed_share(more, ring, color, 1) }
+  claim if result is some(more) { keeps_order_of_others(more, ring, color) }
 
   Ring.from_pebbles(ring.pebbles + List.filled(ring.flock_size, color), ring.flock_size)
 }
@@ -29,10 +38,12 @@ pub fn with_more(ring: Ring, color: Color) -> Ring? {
 pub fn with_fewer(ring: Ring, color: Color) -> Ring? {
   claim (result is none) == (ring.share(color) == 0 or ring.pebbles.size == ring.flock_size)
   claim if result is some(fewer) { has_changed_share(fewer, ring, color, -1) }
+  claim if result is some(fewer) { keeps_order_of_others(fewer, ring, color) }
 
   var pebbles = copy ring.pebbles
   for taken in 0..ring.flock_size {
     invariant pebbles.size == ring.pebbles.size - taken
+    invariant others_in(pebbles, color) == others_in(ring.pebbles, color)
     invariant every other: Color {
       count_in(pebbles, other)
         == count_in(ring.pebbles, other) - if other == color { taken } else { 0 }
@@ -49,12 +60,14 @@ pub fn for_flock(ring: Ring, flock_size: FlockSize) -> Ring {
   claim terminates
   claim result.flock_size == flock_size
   claim every color: Color { result.share(color) <= ring.share(color) }
+  claim every color: Color { ring.share(color) == 0 or result.share(color) >= 1 }
   claim has_same_shares(result, ring) or result.pebbles.size + flock_size > max_pebbles
 
   prove ring.share(ring.pebbles[0]) >= 1
   var shares: List<Share> = Color.all.map(color => ring.share(color))
   while shares.sum() * flock_size > max_pebbles {
     invariant shares.sum() >= 1
+    invariant every color: Color { ring.share(color) == 0 or shares[Int(color)] >= 1 }
     invariant every color: Color { shares[Int(color)] <= ring.share(color) }
     invariant (every color: Color { shares[Int(color)] == ring.share(color) })
       or (shares.sum() + 1) * flock_size > max_pebbles

@@ -58,6 +58,10 @@ pub fn Round.after(self, step: Step) -> Round {
   require @allows(step)
   claim result.puzzle == @puzzle
 
+  // What's proved of moving a marker and of giving an arc holds for every step that's played.
+  claim if step is :move(marker, gap) { result.division == @division.moved(marker, gap) }
+  claim if step is :give(arc, owner) { result.division == @division.given(arc, owner) }
+
   division = match step {
     :move(marker, gap) => @division.moved(marker, gap)
     :give(arc, owner) => @division.given(arc, owner)

@@ -1,7 +1,7 @@
 // The ring that's being built. It's saved in the browser, and is the same in every tab.
-import extra/undo { History }
 import json { Json }
 import storage
+import extra/undo { History }
 import ../rules/building
 import ../rules/ring { FlockSize, Ring }
 
@@ -12,7 +12,8 @@ Saved is Json
 
 fn saved_form(of: Ring) -> Saved { Saved { letters: of.letters(), flock_size: of.flock_size } }
 
-live saved = storage.slot("pebble-truce-draft", saved_form(sample), on.outside_change: start_afresh())
+live saved =
+  storage.slot("pebble-truce-draft", saved_form(sample), on.outside_change: start_afresh())
 
 var history = History<Ring>.new()
 
@@ -51,7 +52,8 @@ fn save(next: Ring) {
   @saved.set(saved_form(next))
 }
 
-// Once another tab has changed the ring, Undo would erase its work, and the picked pebble may be gone.
+// Once another tab has changed the ring, Undo would erase its work, and the picked pebble may be
+// gone.
 fn start_afresh() {
   @history.clear()
   @picked = none
