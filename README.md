@@ -11,13 +11,30 @@ same number of each color. (Mathematicians call it necklace splitting.)
 
 It's written in Stet, whose pages are experimental. It has only been tried in Chromium.
 
+## Questions for the owner
+
+SPEC.md doesn't settle these.
+
+1. **Should the nest win an arc in a hop?** If a marker hops away from between a penguin's arc and an
+   unclaimed one, and the unclaimed one is longer, or as long and behind it, the penguin loses its
+   arc. The alternative is that a penguin always beats the nest.
+2. **What should happen when a marker steps over the only other one?** Each arc keeps its owner, so
+   on the first nest one arrow key can take Pip from 1 pebble to 9. The alternative is to swap the
+   owners, so that most pebbles stay put.
+3. **When is a hint forgiven?** It costs the star even after Start over. It's forgotten once the ring
+   is left settled or at its start, so Hint, reload and solve earns a star. The alternatives are to
+   forgive it at Start over, or not until a truce.
+4. **Should it suit a phone that's held sideways?** At 844 by 390 the penguins are below the screen, so
+   an arc has to be tapped, and the page scrolled. The alternative is a layout with them at the sides.
+
 ## Playing
 
 - **Slide the markers** round the ring, and **drag each arc to a penguin**, who squawks about what
   it's short of. The egg takes an arc back, and hatches when the division is fair.
 - If a marker hops over another, the two arcs that it parted go to whoever had the longer. If
   they're equally long, they go to the owner of the one behind it, which is counterclockwise. An arc
-  that's still in the nest counts too, and then both stay there.
+  that's still in the nest counts too, and then both stay there. A marker that lands in one of its
+  own two arcs has slid, whichever way it went, so with two markers there are no hops.
 - In place of a drag, tap a piece and then its destination. With a keyboard, the arrows move a
   marker, and a penguin's initial gives it an arc.
 - **Hint** shows one marker to move or, once the cuts will work, one arc to hand over. It
@@ -53,7 +70,8 @@ way to place the markers and give out the arcs.
 The proofs stop at the edge of rules/. Nothing in state/, views/ or art/ is proved, and that the
 page only names a marker, an arc or a gap that exists is checked on every call. The twelve nests are
 read as the page is built, so a bad one stops the build. Solving and hinting are proved to end, but
-not to be quick.
+not to be quick. The slowest ring that a search has turned up, `yyyybyryyyyryygyrygbygrbyygb` for
+four penguins, took a second to open in Chromium, and about a tenth of that for a hint.
 
 These are only tested:
 

@@ -51,6 +51,13 @@ test "if its two arcs are equally long, they go to the owner of the one behind i
   expect unclaimed.moved(1, 6) == on_twelve([(10, none), (6, :gus), (4, :gus)])
 }
 
+test "a marker that steps over the only other one has slid the long way round" {
+  before = on_twelve([(2, :pip), (3, :mabel)])
+  after = before.moved(0, before.next_free_gap(0, 1) else panic("there are ten free gaps"))
+  expect after == on_twelve([(4, :pip), (3, :mabel)])
+  expect (before.arc_length(0), after.arc_length(0)) == (1, 11)
+}
+
 type Twelfth = Size where it < 12
 
 test "the arcs' pebbles are the ring's, each once and in order" (moves: List<(Twelfth, Twelfth)>) {
