@@ -70,8 +70,9 @@ way to place the markers and give out the arcs.
 The proofs stop at the edge of rules/. Nothing in state/, views/ or art/ is proved, and that the
 page only names a marker, an arc or a gap that exists is checked on every call. The twelve nests are
 read as the page is built, so a bad one stops the build. Solving and hinting are proved to end, but
-not to be quick. The slowest ring that a search has turned up, `yyyybyryyyyryygyrygbygrbyygb` for
-four penguins, took a second to open in Chromium, and about a tenth of that for a hint.
+not to be quick. The ring with the most solutions that a search has turned up, nearly 58,000, is
+`ryyybbyrbrybbrybryryrbyyryyb` for four penguins. In Chromium on a desktop it took about a second to
+open, and under 0.2 seconds for a hint.
 
 These are only tested:
 

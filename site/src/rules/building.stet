@@ -52,7 +52,16 @@ pub fn with_fewer(ring: Ring, color: Color) -> Ring? {
     _ = pebbles.remove(try pebbles.find_last(color))
   }
 
+  proof size_goes_evenly(ring)
+  prove pebbles.size == 0 or pebbles.size >= ring.flock_size
+  prove every other: Color { count_in(pebbles, other) % ring.flock_size == 0 }
   Ring.from_pebbles(pebbles, ring.flock_size)
+}
+
+proof fn size_goes_evenly(ring: Ring) {
+  claim ring.pebbles.size % ring.flock_size == 0
+
+  prove ring.pebbles.size == Color.all.sum(color => count_in(ring.pebbles, color))
 }
 
 // Each penguin's share stays the same, except that the largest shares shrink if there isn't room.
