@@ -143,7 +143,6 @@ proof fn slide_comes_all_the_way(division: Division, solution: Division, marker:
   prove not won.is_cut_at(division.markers[marker].gap)
   prove belongs_to(solution, :move(marker, gap), division)
   prove gifts_kept(solution, won) == division.markers.size
-  prove division.markers == won.markers.with_item_at(marker, division.markers[marker])
 }
 
 proof fn gifts_are_cuts(solution: Division, division: Division) {
