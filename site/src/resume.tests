@@ -68,3 +68,12 @@ test "saved markers are used only if they fit the ring and its allowance" {
   tab.reload()
   expect gaps(tab) == wanted
 }
+
+test "a ring that was left in one tab goes on in another that was already open" {
+  (first, second) = (open_tab("/"), open_tab("/?ring=rrbb&penguins=2"))
+  place_marker(first, 1, 6)
+  place_marker(second, 1, 3)
+  second.click("Nests")
+  second.click(css("#nest-1"))
+  expect gaps(second) == [6, 3]
+}
