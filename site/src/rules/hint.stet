@@ -90,6 +90,10 @@ pub fn hint_for(round: Round) -> Hint? {
   // No solution keeps more of the player's cuts, or as many cuts and more of the gifts.
   claim if result is some(hint) { is_nearest(hint.solution, round) }
 
+  claim if result is some(hint) and hint.step is :move(marker, gap) {
+    is_best_move(hint.solution, round.division, marker, gap)
+  }
+
   // A player whose cuts already work is never told to move a marker.
   claim if cuts_will_work(round) { result?.step is not some(:move(_, _)) }
 
