@@ -45,3 +45,16 @@ pub fn win_first_nest(tab: BrowserTab) {
   give_arc(tab, 1, "Pip")
   give_arc(tab, 2, "Mabel")
 }
+
+pub fn open_nest(tab: BrowserTab, number: Int) {
+  tab.click("Nests")
+  tab.click(css("#nest-{number}"))
+}
+
+// What Nests says of each nest.
+pub fn standings_in(tab: BrowserTab) -> List<Text> {
+  tab.click("Nests")
+  standings = tab.texts(css(".standing"))
+  tab.click("Close")
+  standings
+}

@@ -1,5 +1,5 @@
-import test_tabs { BrowserTab, css, open_tab }
-import ../gestures { gaps, give_arc, place_marker, win_first_nest }
+import test_tabs { css, open_tab }
+import ../gestures { gaps, give_arc, place_marker, standings_in, win_first_nest }
 import ../rules/nests
 
 with test_tabs
@@ -58,13 +58,6 @@ test "a truce in one tab shows in another, and doesn't disturb its game" {
   expect gaps(second) == [6, 3]
   second.click("Nests")
   expect second.texts(css("#nest-1 .standing")) == ["★ No hints"]
-}
-
-fn standings_in(tab: BrowserTab) -> List<Text> {
-  tab.click("Nests")
-  standings = tab.texts(css(".standing"))
-  tab.click("Close")
-  standings
 }
 
 test "a nest stays in dispute if its arcs are handed out unfairly" {
