@@ -76,7 +76,8 @@ fn act(tab: BrowserTab, edit game: Game, edit rng: random.Rng) {
     }
     :start_over => if game.can_start_over() {
       tab.press_in("Start over", "enter")
-      game.change_to(Round(game.round().puzzle))
+      start = Round(game.round().puzzle)
+      if is_fair(division) { game = Game { rounds: [start] } } else { game.change_to(start) }
     }
   }
 }

@@ -1,6 +1,7 @@
 // When a hint costs the star, and when it's forgiven.
-import test_tabs { css, open_tab }
-import ./gestures { give_arc, open_nest, place_marker, standings_in, win_first_nest }
+import random
+import test_tabs { BrowserTab, css, open_tab }
+import ./gestures { gaps, give_arc, open_nest, owners, place_marker, standings_in, win_first_nest }
 
 with test_tabs
 
@@ -72,4 +73,126 @@ test "a hint costs only its own ring the star, until that's left settled and ope
   open_nest(tab, 1)
   win_first_nest(tab)
   expect standings_in(tab)[0] == starred
+}
+
+// The rest plays the first nest at random in two tabs, and judges each truce by a plain model.
+
+type Happening = hint | truce | new_try
+
+data Model {
+  log: List<Happening> = [],
+  is_left_settled: Bool = false,
+  // Whether a hint has had a part in each tab's try, and in the one that was played last.
+  is_helped: List<Bool> = [false, false],
+  was_last_helped: Bool = false,
+}
+
+// A hint counts until the ring has been settled and then begun again.
+fn Model.has_hint_counting(self) -> Bool {
+  hint = @log.find_last_where(it => it == :hint) else return false
+  truce = @log[hint..].find(:truce) else return true
+  not @log[hint + truce..].has(:new_try)
+}
+
+fn is_settled(tab: BrowserTab) -> Bool { tab.count(css(".chick")) == 1 }
+
+fn is_at_start(tab: BrowserTab) -> Bool { (gaps(tab), owners(tab)) == ([0, 3], "??") }
+
+fn Model.note_move(edit self, tab: BrowserTab, at: Size) {
+  if @has_hint_counting() { @is_helped[at] = true }
+  @is_left_settled = is_settled(tab)
+  @was_last_helped = @is_helped[at]
+  if @is_left_settled { @log.push(:truce) }
+}
+
+fn Model.note_new_try(edit self, tab: BrowserTab, at: Size) {
+  expect is_at_start(tab) and tab.is_disabled("Undo") and tab.is_disabled("Redo")
+  @log.push(:new_try)
+  (@is_left_settled, @is_helped[at], @was_last_helped) = (false, false, false)
+}
+
+// Takes the next step toward a truce, or if there is one, takes an arc back.
+fn step(tab: BrowserTab, at: Size, edit model: Model) {
+  match owners(tab) {
+    _ if gaps(tab)[0] != 8 => tab.press_in("Marker 1", "left")
+    "??" => tab.press_in(css("#arc-1"), "p")
+    "P?" => tab.press_in(css("#arc-2"), "m")
+    else => tab.press_in(css("#arc-2"), "delete")
+  }
+
+  model.note_move(tab, at)
+}
+
+type Action = hint | step | solve | undo | redo | start_over | reload | hint_elsewhere
+
+// Truces and new tries come up most, or nearly every try would have a hint.
+const actions: List<Action> = Action.all + [:solve, :solve, :start_over]
+
+// Returns the standing that's earned, if the action solves the ring.
+fn act(tab: BrowserTab, at: Size, action: Action, edit model: Model) -> Text? {
+  was_settled = is_settled(tab)
+  match action {
+    :hint => {
+      tab.press_in("Marker 1", "h")
+      if was_settled { return none }
+      model.log.push(:hint)
+      model.is_helped[at] = true
+      if not is_at_start(tab) { model.note_move(tab, at) }
+    }
+    :step => step(tab, at, edit model)
+    :solve => {
+      // A star is kept once it's earned, which would hide what this truce is worth.
+      tab.store(:local, "pebble-truce-progress", none)
+      step(tab, at, edit model)
+      while not is_settled(tab) { step(tab, at, edit model) }
+      return if model.is_helped[at] { "helped" } else { "unaided" }
+    }
+    :undo | :redo | :start_over => {
+      button = match action {
+        :undo => "Undo"
+        :redo => "Redo"
+        else => "Start over"
+      }
+
+      if tab.is_disabled(button) { return none }
+      tab.press_in(button, "enter")
+      if action == :start_over and was_settled {
+        model.note_new_try(tab, at)
+      } else {
+        model.note_move(tab, at)
+      }
+    }
+    :reload | :hint_elsewhere => {
+      if action == :reload {
+        tab.reload()
+      } else {
+        tab.press_in("Nests", "enter")
+        tab.press_in(css("#nest-2"), "enter")
+        tab.press_in("Marker 1", "h")
+        tab.back()
+      }
+
+      model.is_helped[at] = model.was_last_helped
+      if model.is_left_settled { model.note_new_try(tab, at) }
+    }
+  }
+
+  none
+}
+
+test "whatever is done in two tabs, a truce earns the star just if its try had no hint" {
+  set_time_limit(120s)
+  tabs = [open_tab(first_nest), open_tab(first_nest)]
+  tabs[0].press_in("Sound", "enter")
+  var rng = random.new(each(1, 2, 3, 4))
+  var model = Model {}, earned = Set<Text>()
+  for _ in 0..60 {
+    at = Size(rng.below(2))
+    standing = act(tabs[at], at, actions[rng.below(actions.size)], edit model) else continue
+    expect tabs[at].stored(:local, "pebble-truce-progress")
+      == "\{\"standings\":\{\"First Thaw\":\"{standing}\"\}\}"
+    earned.add(standing)
+  }
+
+  expect earned.size == 2
 }
