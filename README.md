@@ -21,10 +21,7 @@ SPEC.md doesn't settle these.
 2. **What should happen when a marker steps over the only other one?** Each arc keeps its owner, so
    on the first nest one arrow key can take Pip from 1 pebble to 9. The alternative is to swap the
    owners, so that most pebbles stay put.
-3. **When is a hint forgiven?** It costs the star even after Start over. It's forgotten once the ring
-   is left settled or at its start, so Hint, reload and solve earns a star. The alternatives are to
-   forgive it at Start over, or not until a truce.
-4. **Should it suit a phone that's held sideways?** At 844 by 390 the penguins are below the screen, so
+3. **Should it suit a phone that's held sideways?** At 844 by 390 the penguins are below the screen, so
    an arc has to be tapped, and the page scrolled. The alternative is a layout with them at the sides.
 
 ## Playing
@@ -39,10 +36,18 @@ SPEC.md doesn't settle these.
   marker, and a penguin's initial gives it an arc.
 - **Hint** shows one marker to move or, once the cuts will work, one arc to hand over. It
   heads for the solution that keeps the most of your cuts.
-- **Nests** has twelve rings, and a truce with no hints earns a star. The browser remembers those,
-  and whether the sound is on.
-- A half-played ring comes back as it was left, with any hint still counted, but with nothing to
-  undo. If two tabs play the same ring, the last move is the one that's kept.
+- **Nests** has twelve rings, and a try with no hint earns a star, which is then kept. The browser
+  remembers those, and whether the sound is on.
+- A hint counts against its own ring from the moment it's shown, in every tab, until that ring has
+  been settled and then begun again. No reload, other nest, Undo, or Start over on an unsettled ring
+  forgives it.
+- A ring is begun again when Start over is pressed while it's settled, or when it's opened after
+  being left settled. That's a new try, with no hint counted and nothing to undo or redo. Undo after
+  a truce goes on with the same try, so its hint still counts, after a reload too.
+- A tab that has shown a hint, or been played while one counted, keeps that hint for the rest of its
+  try, even if another tab begins the ring again. A truce never forgives a hint that came after it.
+- A half-played ring comes back as it was left, but with nothing to undo. If two tabs play the same
+  ring, the last move is the one that's kept.
 - **Build** makes your own, with up to 30 pebbles, 5 colors and 4 penguins. The page's address then
   names the ring, so you can send it to a friend. A ring that takes over 8 cuts is refused. The
   browser keeps the one ring that you're building. Changing the flock shuffles it, and any change can
@@ -64,6 +69,7 @@ way to place the markers and give out the arcs.
 | A hint belongs to a solution | There's a hint exactly when the division isn't fair. It moves a marker that a fair division within the allowance doesn't use to a free gap that it does, or, once all the cuts match, gives an arc to its owner there. | hint.stet |
 | A hint heads for the nearest solution | No solution at all keeps more of the player's cuts, or as many cuts and more of the arcs' owners. If the cuts already work, it never moves a marker. Otherwise, if one slide would make a truce, so does the hint. No other move toward its solution leaves more arcs with the right penguins, though a hop may still take an arc from its owner. | hint.stet |
 | The hints lead to a truce | Following one after another takes at most two for each cut. | hint.stet |
+| A hint is forgiven only by a new try | A hint counts at once, and against any try that's played while it does. Whatever follows, it's forgiven only by a truce and then Start over or opening the ring, and straight after a truce either of those does forgive it. Nothing but a hint makes one count. That the page reports each of these events, saves the answer and awards the star by it is only tested. | star.stet |
 | The builder keeps a ring shareable | More and Fewer change one share by one, and are refused only if the ring would be overfull or empty, or there's none to take. The other colors stay in order. A swap or a shuffle keeps the pebbles. A new flock keeps the shares, unless they don't fit, and never loses a color. | building.stet |
 | The rules never panic | Nor do they overflow, so long as they're given a marker, an arc or a gap that exists. | `must not panic`, in each file but nests.stet |
 
@@ -78,7 +84,9 @@ These are only tested:
 
 - That the page passes the rules what the player did, and shows their answers. Random games with
   the keyboard, in five colors, are compared with a model after each action, undo and redo too.
-- All else that the page draws and says, its gestures, links, stars and what it saves.
+- That a truce earns the star just if its try had no hint. Random games in two tabs, with reloads,
+  Undo and Start over, are compared with a model.
+- All else that the page draws and says, its gestures, links and what it saves.
 - Which noise a step makes, and that none starts while the sound is off.
 - Which move a hint picks where several leave as many arcs right, and that the hints move each
   marker and give each arc at most once.
@@ -98,7 +106,7 @@ Nothing checks how the noises sound.
 |-|-|
 | rules/ | Plain types and functions, with their claims |
 | rules/proofs/ | The longer proofs about the search, the allowance and the hints |
-| state/ | The round, the piece that's held, the address, what's saved, keys and sound |
+| state/ | The round, the piece that's held, the address, hints, what's saved, keys and sound |
 | views/ | The board, the penguins, the controls and the dialogs, with their page tests |
 | art/ | SVG drawings, which have no state |
 

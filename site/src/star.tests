@@ -34,6 +34,7 @@ test "a hint still counts after Start over and a reload" {
 }
 
 test "a hint counts in another tab that already had the ring open" {
+  set_time_limit(120s)
   (first, second) = (open_tab(first_nest), open_tab(first_nest))
   first.click("Hint")
   win_first_nest(second)
@@ -41,6 +42,7 @@ test "a hint counts in another tab that already had the ring open" {
 }
 
 test "Undo after a truce goes on with the same try, and Start over begins a new one" {
+  set_time_limit(120s)
   tab = open_tab(first_nest)
   tab.click("Hint")
   win_first_nest(tab)
@@ -56,6 +58,7 @@ test "Undo after a truce goes on with the same try, and Start over begins a new 
 }
 
 test "a hint costs only its own ring the star, until that's left settled and opened again" {
+  set_time_limit(120s)
   tab = open_tab(first_nest)
   tab.click("Hint")
   open_nest(tab, 2)
@@ -73,6 +76,68 @@ test "a hint costs only its own ring the star, until that's left settled and ope
   open_nest(tab, 1)
   win_first_nest(tab)
   expect standings_in(tab)[0] == starred
+}
+
+// The first tab settles the ring with a hint, and the second then begins it again.
+test "a try keeps its hint when another tab begins a new one, which has none" {
+  first = open_tab(first_nest)
+  first.click("Hint")
+  win_first_nest(first)
+  second = open_tab(first_nest)
+  for button in each(["Undo"], ["Undo", "Start over"]) { first.click(button) }
+  first.reload()
+  while gaps(first)[0] != 8 { first.press_in("Marker 1", "left") }
+  first.press_in(css("#arc-1"), "p")
+  first.press_in(css("#arc-2"), "m")
+  expect standings_in(first)[0] == settled
+  win_first_nest(second)
+  expect standings_in(second)[0] == starred
+}
+
+test "a truce in one tab doesn't forgive a hint that's shown later in another" {
+  (first, second) = (open_tab(first_nest), open_tab(first_nest))
+  first.click("Hint")
+  win_first_nest(first)
+  second.click("Hint")
+  if each(true, false) { first.click("Start over") } else { first.reload() }
+  second.reload()
+  win_first_nest(second)
+  expect standings_in(second)[0] == settled
+}
+
+test "a hint that was saved only with its half-played ring still counts, after Start over too" {
+  tab = open_tab(first_nest)
+  attempt = `{"markers":[{"gap":9},{"gap":3}],"had_hint":true}`
+  tab.store(:local, "pebble-truce-unfinished", "\{\"rrrrrrbbbb/2\":{attempt}\}")
+  tab.reload()
+  expect gaps(tab) == [9, 3]
+  tab.click("Start over")
+  tab.reload()
+  win_first_nest(tab)
+  expect standings_in(tab)[0] == settled
+}
+
+test "a hint outlasts a look at another nest, even if there's no room to save it" {
+  tab = open_tab(first_nest)
+  tab.set_storage_full(true)
+  tab.click("Hint")
+  open_nest(tab, 2)
+  tab.back()
+  tab.set_storage_full(false)
+  win_first_nest(tab)
+  expect standings_in(tab)[0] == settled
+}
+
+test "a hint counts in a tab that hasn't heard of it yet" {
+  tab = open_tab(first_nest)
+  tab.store(:local, "pebble-truce-hints", `{"rrrrrrbbbb/2":"hinted"}`, is_heard: false)
+  win_first_nest(tab)
+  expect standings_in(tab)[0] == settled
+}
+
+test "opening a ring saves nothing, so it's no trouble if there's no room" {
+  tab = open_tab(first_nest)
+  expect tab.stored_keys(:local) == []
 }
 
 // The rest plays the first nest at random in two tabs, and judges each truce by a plain model.

@@ -59,6 +59,9 @@ pub fn Ring.parse(letters: Str, flock_size: FlockSize) -> Ring? {
 
 pub fn Ring.letters(self) -> Text { @pebbles.map(color => "{color.letter}").join("") }
 
+// The name that things are saved under for this ring.
+pub fn Ring.key(self) -> Text { "{@letters()}/{@flock_size}" }
+
 pub fn Ring.flock(self) -> List<Penguin> {
   claim result.size == @flock_size and result.all_distinct(penguin => penguin)
   claim every penguin: Penguin { result.has(penguin) == @is_shared_by(penguin) }

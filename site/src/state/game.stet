@@ -7,6 +7,7 @@ import ../rules/round { Round, Step }
 import ../rules/squawk { mood_of, speaker }
 import ./address
 import ./hand
+import ./hints
 import ./progress
 import ./sound
 import ./unfinished
@@ -15,7 +16,6 @@ pub var round = wanted_round().0
 
 var history = History<Round>.new()
 var wants_hint = false
-var had_hint = false
 
 pub live is_won = is_fair(@round.division)
 pub live can_start_over = @round.division != Round(@round.puzzle).division
@@ -30,7 +30,9 @@ task follow_address {
 
   clear_the_table()
   @history.clear()
-  (@round, @had_hint) = wanted_round()
+  (resumed, had_hint) = wanted_round()
+  @round = resumed
+  hints.note(@round.puzzle.ring, :open(had_hint))
 }
 
 // The address's ring as it was left, and whether it had had a hint.
@@ -47,7 +49,17 @@ pub fn play(step: Step) {
   make_noise(penguin)
 }
 
-pub fn start_over() { change_to(Round(@round.puzzle)) }
+// Once the ring is settled, this begins a new try. Until then it's a move like any other.
+pub fn start_over() {
+  start = Round(@round.puzzle)
+  if not @is_won { return change_to(start) }
+
+  clear_the_table()
+  @history.clear()
+  @round = start
+  hints.note(@round.puzzle.ring, :start_over_settled)
+  unfinished.forget(@round.puzzle.ring)
+}
 
 pub fn undo() {
   clear_the_table()
@@ -64,7 +76,7 @@ pub fn ask_for_hint() {
   @wants_hint = true
   if @is_won { return }
 
-  @had_hint = true
+  hints.note(@round.puzzle.ring, :hint)
   if @can_start_over { save() }
 }
 
@@ -73,17 +85,18 @@ fn change_to(take next: Round) {
 
   clear_the_table()
   @history.record(replace(edit @round, next))
-  if @is_won { progress.record_truce(@round.puzzle.ring, @had_hint) }
   save()
 }
 
-// A ring that's settled, or back at its start, begins afresh the next time.
+// A ring that's settled, or back at its start with no hint, begins afresh the next time.
 fn save() {
   ring = @round.puzzle.ring
-  if @is_won or not @can_start_over { return unfinished.forget(ring) }
+  hints.note(ring, :move(@is_won))
+  if @is_won { progress.record_truce(ring, hints.had_hint) }
+  if @is_won or not (@can_start_over or hints.had_hint) { return unfinished.forget(ring) }
   unfinished.keep(ring, unfinished.Attempt {
     markers: @round.division.markers,
-    had_hint: @had_hint,
+    had_hint: hints.had_hint,
   })
 }
 

@@ -10,10 +10,8 @@ Attempt is Json
 
 live saved = storage.slot("pebble-truce-unfinished", Map<Text, Attempt>())
 
-fn key_of(ring: Ring) -> Text { "{ring.letters()}/{ring.flock_size}" }
+pub fn attempt_at(ring: Ring) -> Attempt? { @saved.value.get(ring.key()) }
 
-pub fn attempt_at(ring: Ring) -> Attempt? { @saved.value.get(key_of(ring)) }
+pub fn keep(ring: Ring, attempt: Attempt) { @saved.change(it => it[ring.key()] = attempt) }
 
-pub fn keep(ring: Ring, attempt: Attempt) { @saved.change(it => it[key_of(ring)] = attempt) }
-
-pub fn forget(ring: Ring) { _ = @saved.change(it => it.swap_remove(key_of(ring))) }
+pub fn forget(ring: Ring) { _ = @saved.change(it => it.swap_remove(ring.key())) }

@@ -1,0 +1,78 @@
+// When a hint costs the star, and when it's forgiven.
+must not panic
+
+import json { Json }
+
+// What has become of the last hint on a ring. This is the same in every tab.
+pub type Debt = clear | hinted | left_settled | played_on
+Debt is Json
+
+// A tab's try has a hint once one is shown there, or its board is played while the ring has a debt.
+// It keeps that even if another tab begins the ring again.
+pub data Account { debt: Debt, had_hint: Bool }
+
+pub type Event =
+  | hint
+  | move(is_truce: Bool)  // Undo and Redo are moves, and so is Start over on an unsettled ring.
+  | start_over_settled
+  | open(had_hint: Bool)  // This says whether the board that comes back had one.
+
+pub fn Account.after(self, event: Event) -> Account {
+  // A hint counts from the moment it's shown, and against any board that's played meanwhile.
+  claim if event == :hint { result.debt == :hinted and result.had_hint }
+  claim if event is :move(_) { result.had_hint == (@had_hint or @debt != :clear) }
+
+  // A new try has had no hint, and one that comes back is as it was left.
+  claim if event == :start_over_settled { not result.had_hint }
+  claim if event is :open(had_hint) { result.had_hint == had_hint }
+
+  // Nothing but a hint makes a debt, and what's proved of debts below holds in every tab.
+  claim if @debt == :clear and event != :hint { result.debt == :clear }
+  claim result.debt == debt_after(@debt, event)
+
+  had_hint = match event {
+    :hint => true
+    :move(_) => @had_hint or @debt != :clear
+    :start_over_settled => false
+    :open(was_hinted) => was_hinted
+  }
+
+  Account { debt: debt_after(@debt, event), had_hint }
+}
+
+table debt_after(debt: Debt, event: Event) -> Debt {
+  _                           | :hint               => :hinted
+  :clear                      | _                   => :clear
+  _                           | :move(true)         => :left_settled
+  :left_settled               | :move(false)        => :played_on
+  :left_settled               | :open(_)            => :clear
+  :left_settled or :played_on | :start_over_settled => :clear
+  _                           | _                   => debt
+}
+
+spec fn debt_since_hint(events: [Event]) -> Debt {
+  last = events.last() else return :hinted
+  debt_after(debt_since_hint(events[..events.size - 1]), last)
+}
+
+// Whatever follows a hint, in any tabs, it isn't forgiven without a truce and then a new beginning.
+pub proof fn is_forgiven_only_after_a_truce(events: [Event]) {
+  claim if debt_since_hint(events) != :hinted { events.has(:move(true)) }
+  claim if debt_since_hint(events) == :clear {
+    any later in 0..events.size {
+      events[later] is :start_over_settled | :open(_) and events[..later].has(:move(true))
+    }
+  }
+
+  if events.size > 0 { is_forgiven_only_after_a_truce(events[..events.size - 1]) }
+}
+
+// After a truce, Start over or opening the ring forgives every hint. After an Undo, opening
+// doesn't.
+pub proof fn is_forgiven_by_a_new_try(account: Account, had_hint: Bool) {
+  spec settled = account.after(:move(true))
+  claim settled.after(:start_over_settled) == Account { debt: :clear, had_hint: false }
+  claim settled.after(:open(false)) == Account { debt: :clear, had_hint: false }
+  claim (settled.after(:move(false)).after(:open(had_hint)).debt == :clear)
+    == (account.debt == :clear)
+}
