@@ -15,13 +15,7 @@ It's written in Stet, whose pages are experimental. It has only been tried in Ch
 
 SPEC.md doesn't settle these.
 
-1. **Should the nest win an arc in a hop?** If a marker hops away from between a penguin's arc and an
-   unclaimed one, and the unclaimed one is longer, or as long and behind it, the penguin loses its
-   arc. The alternative is that a penguin always beats the nest.
-2. **What should happen when a marker steps over the only other one?** Each arc keeps its owner, so
-   on the first nest one arrow key can take Pip from 1 pebble to 9. The alternative is to swap the
-   owners, so that most pebbles stay put.
-3. **Should it suit a phone that's held sideways?** At 844 by 390 the penguins are below the screen, so
+1. **Should it suit a phone that's held sideways?** At 844 by 390 the penguins are below the screen, so
    an arc has to be tapped, and the page scrolled. The alternative is a layout with them at the sides.
 
 ## Playing
@@ -30,8 +24,9 @@ SPEC.md doesn't settle these.
   it's short of. The egg takes an arc back, and hatches when the division is fair.
 - If a marker hops over another, the two arcs that it parted go to whoever had the longer. If
   they're equally long, they go to the owner of the one behind it, which is counterclockwise. An arc
-  that's still in the nest counts too, and then both stay there. A marker that lands in one of its
-  own two arcs has slid, whichever way it went, so with two markers there are no hops.
+  that's in the nest counts like any other, so if it wins, both stay there.
+- A marker that lands in one of its own two arcs has slid, whichever way it went. So one that steps
+  over the only other marker has slid, and both arcs keep their owners.
 - In place of a drag, tap a piece and then its destination. With a keyboard, the arrows move a
   marker, and a penguin's initial gives it an arc.
 - **Hint** shows one marker to move or, once the cuts will work, one arc to hand over. It
