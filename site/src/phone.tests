@@ -1,0 +1,115 @@
+// The whole game has to be in sight on a phone, either way up.
+import test_tabs { BoundingBox, BrowserTab, css, open_blank_tab }
+import ./gestures { arc_tag, gaps, owners }
+import ./rules/ring { Penguin }
+
+with test_tabs
+
+data Screen { width: Int, height: Int }
+
+const upright = Screen { width: 375, height: 667 }
+const sideways = Screen { width: 844, height: 390 }
+
+fn open_on(screen: Screen, letters: Str, flock_size: Int) -> BrowserTab {
+  tab = open_blank_tab()
+  tab.add_touch_screen()
+  tab.set_reduced_motion(true)
+  tab.resize(screen.width, screen.height)
+  tab.visit("/?ring={letters}&penguins={flock_size}")
+  tab
+}
+
+fn is_inside(box: BoundingBox, outer: BoundingBox) -> Bool {
+  box.x >= outer.x - 0.1
+    and box.y >= outer.y - 0.1
+    and box.x + box.width <= outer.x + outer.width + 0.1
+    and box.y + box.height <= outer.y + outer.height + 0.1
+}
+
+fn expect_apart(tab: BrowserTab, selector: Str, outer: BoundingBox) {
+  boxes = tab.bounding_boxes(css(selector))
+  for at, box in boxes {
+    expect is_inside(box, outer)
+    expect boxes[..at].filter(other => other.overlaps(box)) == []
+  }
+}
+
+// Expects all of the game to be on the screen, with nothing over anything else. Returns where the
+// ring is.
+fn expect_in_sight(tab: BrowserTab, screen: Screen, flock_size: Int) -> BoundingBox {
+  window = BoundingBox { x: 0.0, y: 0.0, width: F64(screen.width), height: F64(screen.height) }
+  expect is_inside(tab.bounding_box(css(".page")), window)
+  expect tab.bounding_boxes(css("nav button, .buttons > *")).size == 8
+  expect_apart(tab, "h1, h2, #goal, nav button, #board, .claimant, #advice, .buttons > *", window)
+  expect not tab.overflows_horizontally(css("h2, #goal, .remark, .tally, #advice, .buttons > *"))
+  for penguin in Penguin.all[..flock_size] {
+    card = "#penguin-{penguin.name}"
+    expect_apart(tab, "{card} :is(.remark, .portrait, .name, .tally)", tab.bounding_box(css(card)))
+  }
+
+  board = tab.bounding_box(css("#board"))
+  expect board.width >= 260.0 and board.height >= 260.0
+  board
+}
+
+fn drag_arc(tab: BrowserTab, arc: Int, penguin: Penguin) {
+  tab.finger_down(arc_tag(arc), 3.0, 6.0)
+  tab.finger_move(css("#penguin-{penguin.name}"), 40.0, 40.0)
+  tab.finger_up()
+}
+
+// Asks for a hint, and follows it.
+fn take_hint(tab: BrowserTab) {
+  tab.press("h")
+  match tab.texts(css("#advice"))[0].cut_text("after marker ").1 {
+    some(words) => tab.press_in(css(".arc.hinted"), words[5..6].lower_ascii())
+    none => tab.press_in(css(".hinted-gap"), "enter")
+  }
+}
+
+fn is_settled(tab: BrowserTab) -> Bool { tab.count(css(".chick")) == 1 }
+
+test "sideways, an arc can be dragged to each penguin, and turning the phone keeps the game" {
+  set_time_limit(120s)
+  tab = open_on(sideways, "rryryyyrbryybryrbrrbbrbybrrb", 4)
+  board = expect_in_sight(tab, sideways, 4)
+  for box in tab.bounding_boxes(css(".claimant")) {
+    expect box.x + box.width <= board.x or box.x >= board.x + board.width
+  }
+
+  for at, penguin in Penguin.all {
+    drag_arc(tab, at + 1, penguin)
+    expect expect_in_sight(tab, sideways, 4) == board
+  }
+
+  expect owners(tab) == "PMGT???"
+  before = gaps(tab)
+  tab.resize(upright.width, upright.height)
+  expect (gaps(tab), owners(tab)) == (before, "PMGT???")
+  _ = expect_in_sight(tab, upright, 4)
+}
+
+test "four penguins who are short of five colors are in sight until the truce" {
+  set_time_limit(120s)
+  screen = each(upright, sideways)
+  tab = open_on(screen, "rrbbygk".repeat(4), 4)
+  board = expect_in_sight(tab, screen, 4)
+  expect tab.texts(css("#penguin-tilly .remark"))
+    == ["Skreek! I’m short 2 red, 2 blue, 1 gold, 1 green and 1 black."]
+
+  tab.click("Hint")
+  expect expect_in_sight(tab, screen, 4) == board
+  for arc in 1..=4 { drag_arc(tab, arc, :pip) }
+  expect owners(tab) == "PPPP" and expect_in_sight(tab, screen, 4) == board
+  while not is_settled(tab) { take_hint(tab) }
+  expect expect_in_sight(tab, screen, 4) == board
+}
+
+test "a tally of fifteen pebbles is in sight, and shows what its penguin has and needs" {
+  screen = each(upright, sideways)
+  tab = open_on(screen, "r".repeat(30), 2)
+  _ = expect_in_sight(tab, screen, 2)
+  expect tab.texts(css(".tally-red")) == ["0/15", "0/15"]
+  drag_arc(tab, 2, :mabel)
+  expect tab.texts(css(".tally-red")) == ["0/15", "20/15"]
+}
