@@ -1,7 +1,9 @@
 // The whole game has to be in sight on a phone, either way up.
+import random
 import test_tabs { BoundingBox, BrowserTab, css, open_blank_tab }
-import ./gestures { arc_tag, gaps, owners }
-import ./rules/ring { Penguin }
+import ./gestures { arc_tag, gaps, knob, owners }
+import ./rules/nests
+import ./rules/ring { Color, Penguin, max_pebbles }
 
 with test_tabs
 
@@ -58,9 +60,7 @@ fn drag_arc(tab: BrowserTab, arc: Int, penguin: Penguin) {
   tab.finger_up()
 }
 
-// Asks for a hint, and follows it.
-fn take_hint(tab: BrowserTab) {
-  tab.press("h")
+fn follow_hint(tab: BrowserTab) {
   match tab.texts(css("#advice"))[0].cut_text("after marker ").1 {
     some(words) => tab.press_in(css(".arc.hinted"), words[5..6].lower_ascii())
     none => tab.press_in(css(".hinted-gap"), "enter")
@@ -101,7 +101,11 @@ test "four penguins who are short of five colors are in sight until the truce" {
   expect expect_in_sight(tab, screen, 4) == board
   for arc in 1..=4 { drag_arc(tab, arc, :pip) }
   expect owners(tab) == "PPPP" and expect_in_sight(tab, screen, 4) == board
-  while not is_settled(tab) { take_hint(tab) }
+  while not is_settled(tab) {
+    tab.press("h")
+    follow_hint(tab)
+  }
+
   expect expect_in_sight(tab, screen, 4) == board
 }
 
@@ -112,4 +116,72 @@ test "a tally of fifteen pebbles is in sight, and shows what its penguin has and
   expect tab.texts(css(".tally-red")) == ["0/15", "0/15"]
   drag_arc(tab, 2, :mabel)
   expect tab.texts(css(".tally-red")) == ["0/15", "20/15"]
+}
+
+// Takes a ring through everything that the advice says, and through each penguin's longest squawks.
+fn expect_always_in_sight(screen: Screen, letters: Str, flock_size: Int) {
+  tab = open_on(screen, letters, flock_size)
+  expect tab.count(css(".toast")) == 0
+  board = expect_in_sight(tab, screen, flock_size)
+  for piece in [knob(1), arc_tag(1)] {
+    tab.tap(piece)
+    expect expect_in_sight(tab, screen, flock_size) == board
+    tab.press("escape")
+  }
+
+  for penguin in Penguin.all[..flock_size] {
+    drag_arc(tab, 1, penguin)
+    expect owners(tab).starts_with(penguin.initial)
+    for arc in 2..=gaps(tab).size {
+      tab.press_in(css("#arc-{arc}"), penguin.initial.lower_ascii())
+    }
+
+    expect expect_in_sight(tab, screen, flock_size) == board
+  }
+
+  while not is_settled(tab) {
+    tab.press("h")
+    expect expect_in_sight(tab, screen, flock_size) == board
+    follow_hint(tab)
+  }
+
+  expect expect_in_sight(tab, screen, flock_size) == board
+
+  // These shrink with the ring. A line of 12-pixel text is over 13 pixels high.
+  for box in tab.bounding_boxes(css("#board text")) { expect box.height > 13.0 }
+}
+
+test "the rings with the longest squawks, counts and name are always in sight" {
+  set_time_limit(120s)
+  (letters, flock_size) = each(
+    ("rr", 2),
+    ("rrrrrrrrrrrbygk".repeat(2), 2),
+    ("rrrrbbbbyg".repeat(3), 3),
+    ("rbygggk".repeat(4), 4),
+    (nests.all[8].ring.letters(), 2),
+  )
+  expect_always_in_sight(each(upright, sideways), letters, flock_size)
+}
+
+test "a ring of any size, colors and flock is always in sight" {
+  set_time_limit(120s)
+  flock_size = each(2, 3, 4)
+  screen = each(upright, sideways)
+  var rng = random.new(flock_size * screen.width)
+  var share = List<Color>(), letters = ""
+  for _ in 0..rng.between(1, max_pebbles / flock_size) { share.push(Color.all[rng.below(5)]) }
+
+  // The shares lie end to end, so the page never refuses the ring for taking too many cuts.
+  for _ in 0..flock_size {
+    rng.shuffle(edit share)
+    for color in share { letters.push_char(color.letter) }
+  }
+
+  expect_always_in_sight(screen, letters, flock_size)
+}
+
+test "phones of other sizes show the whole game too" {
+  (width, height) = each((360, 640), (430, 932), (667, 375), (932, 430))
+  screen = Screen { width, height }
+  _ = expect_in_sight(open_on(screen, "rbygggk".repeat(4), 4), screen, 4)
 }
