@@ -11,13 +11,6 @@ same number of each color. (Mathematicians call it necklace splitting.)
 
 It's written in Stet, whose pages are experimental. It has only been tried in Chromium.
 
-## Questions for the owner
-
-SPEC.md doesn't settle these.
-
-1. **Should it suit a phone that's held sideways?** At 844 by 390 the penguins are below the screen, so
-   an arc has to be tapped, and the page scrolled. The alternative is a layout with them at the sides.
-
 ## Playing
 
 - **Slide the markers** round the ring, and **drag each arc to a penguin**, who squawks about what
@@ -47,6 +40,12 @@ SPEC.md doesn't settle these.
   names the ring, so you can send it to a friend. A ring that takes over 8 cuts is refused. The
   browser keeps the one ring that you're building. Changing the flock shuffles it, and any change can
   be undone until a reload, or until another tab changes it.
+- **On a phone,** either way up, the whole game is in sight with no scrolling, so any arc can be
+  dragged to any penguin. Sideways, the penguins stand beside the ring. A tally is then a score for
+  each color, where "1/3" means that the penguin has one and needs three. The ring stays put whatever
+  is said, and turning the phone keeps the game. At 375 by 667 and 844 by 390, the ring is at least
+  260 pixels across and no words are under 12. On a smaller screen, it's the ring that shrinks.
+  Dialogs may scroll.
 
 ## The rules that it keeps
 
@@ -81,6 +80,9 @@ These are only tested:
   the keyboard, in five colors, are compared with a model after each action, undo and redo too.
 - That a truce earns the star just if its try had no hint. Random games in two tabs, with reloads,
   Undo and Start over, are compared with a model.
+- That the game fits a phone. The most crowded rings and some random ones are played to a truce at
+  both sizes, and measured at each step, in the fonts that Chromium has. The size of the words on the ring is
+  tested, but that of the others was only measured by hand.
 - All else that the page draws and says, its gestures, links and what it saves.
 - Which noise a step makes, and that none starts while the sound is off.
 - Which move a hint picks where several leave as many arcs right, and that the hints move each

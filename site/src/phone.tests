@@ -36,19 +36,23 @@ fn expect_apart(tab: BrowserTab, selector: Str, outer: BoundingBox) {
   }
 }
 
-// Expects all of the game to be on the screen, with nothing over anything else. Returns where the
-// ring is.
-fn expect_in_sight(tab: BrowserTab, screen: Screen, flock_size: Int) -> BoundingBox {
+// Expects all of the game to be on the screen, with nothing over anything else.
+fn expect_fits(tab: BrowserTab, screen: Screen, flock_size: Int) {
   window = BoundingBox { x: 0.0, y: 0.0, width: F64(screen.width), height: F64(screen.height) }
   expect is_inside(tab.bounding_box(css(".page")), window)
   expect tab.bounding_boxes(css("nav button, .buttons > *")).size == 8
   expect_apart(tab, "h1, h2, #goal, nav button, #board, .claimant, #advice, .buttons > *", window)
+  expect_apart(tab, "#advice, .buttons", tab.bounding_box(css(".controls")))
   expect not tab.overflows_horizontally(css("h2, #goal, .remark, .tally, #advice, .buttons > *"))
   for penguin in Penguin.all[..flock_size] {
     card = "#penguin-{penguin.name}"
     expect_apart(tab, "{card} :is(.remark, .portrait, .name, .tally)", tab.bounding_box(css(card)))
   }
+}
 
+// The ring has to be large enough too. Returns where it is.
+fn expect_in_sight(tab: BrowserTab, screen: Screen, flock_size: Int) -> BoundingBox {
+  expect_fits(tab, screen, flock_size)
   board = tab.bounding_box(css("#board"))
   expect board.width >= 260.0 and board.height >= 260.0
   board
@@ -184,4 +188,14 @@ test "phones of other sizes show the whole game too" {
   (width, height) = each((360, 640), (430, 932), (667, 375), (932, 430))
   screen = Screen { width, height }
   _ = expect_in_sight(open_on(screen, "rbygggk".repeat(4), 4), screen, 4)
+}
+
+test "on a smaller screen the ring gives way, so an arc still reaches every penguin" {
+  set_time_limit(120s)
+  (width, height) = each((320, 568), (375, 553), (568, 320))
+  screen = Screen { width, height }
+  tab = open_on(screen, "rbygggk".repeat(4), 4)
+  expect_fits(tab, screen, 4)
+  for at, penguin in Penguin.all { drag_arc(tab, at + 1, penguin) }
+  expect owners(tab) == "PMGT"
 }

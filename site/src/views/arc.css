@@ -43,3 +43,12 @@ text {
 }
 
 .carried :global(svg) { width: 32px }
+
+/* As on the markers, the letters have to stay over 12 pixels when a phone shrinks the ring. */
+@media (width <= 600px) or (height <= 500px) {
+  circle { r: 24px }
+  .focus-ring { r: 30px }
+  text { font-size: 35px }
+  .carried { max-width: 220px }
+  .carried :global(svg) { width: 20px }
+}

@@ -18,9 +18,21 @@
 .won { border-color: #47ab62; background: light-dark(#effbef, #163a2c) }
 .won #advice { font-weight: 700 }
 
-@media (width <= 860px) {
+@media (600px < width <= 860px) and (height > 500px) {
   .controls { flex-direction: column; gap: 2px; padding: 6px 8px }
   #advice { flex: none; align-content: center; min-height: 2.6em; font-size: 0.85rem; text-align: center }
   .buttons { flex-wrap: wrap; justify-content: center; gap: 0 }
   .buttons > * { padding-inline: 8px; font-size: 0.8rem }
+}
+
+@media (width <= 600px) or (height <= 500px) {
+  .controls { flex-direction: column; gap: 0; height: 4.4rem; min-height: 0; padding: 1px 6px; border-radius: 16px }
+  #advice { align-content: center; font-size: 0.8rem; line-height: 1.2; text-align: center }
+  .buttons { gap: 0 }
+  .buttons > * { gap: 4px; height: 2rem; min-height: 0; padding: 0 8px; font-size: 0.8rem }
+}
+
+@media (height <= 500px) and (orientation: landscape) {
+  .controls { flex-direction: row; gap: 8px; height: 2.375rem; padding: 1px 2px 1px 12px }
+  #advice { text-align: start }
 }

@@ -73,8 +73,9 @@
 .filled { border-color: transparent }
 .filled :global(svg) { opacity: 1; scale: 1.2 }
 .extra { width: 1.7em; color: light-dark(#b3331f, #ffb4a8); font-size: calc(var(--slot) * 0.58) }
+.score { display: none }
 
-@media (width > 860px) {
+@media (width > 860px) and (height > 500px) {
   /* A penguin with a side to itself stands halfway down it. */
   .claimant:nth-of-type(-n + 2):nth-last-of-type(-n + 2) { grid-row: span 2 }
 
@@ -100,7 +101,7 @@
   background: color-mix(in srgb, var(--scarf) 12%, transparent);
 }
 
-@media (width <= 860px) {
+@media (600px < width <= 860px) and (height > 500px) {
   .claimant { --slot: 18px; flex: 1 1 0; grid-template-rows: 1fr; min-width: 0; gap: 6px 2px; padding: 3px }
   .remark { min-height: 4.9em; padding-inline: 0.3em; font-size: 0.8rem }
   .figure { width: min(100%, max(84px, 12vw)) }
@@ -111,4 +112,30 @@
   :global(.crowded) .claimant { --slot: 16px }
   :global(.crowded) .remark { min-height: 6.2em; font-size: 0.72rem }
   :global(.crowded) .figure { width: max(58px, 12vw) }
+}
+
+@media (width <= 600px) or (height <= 500px) {
+  .claimant { grid-template-rows: 4.8em minmax(0, 1fr) auto; align-self: center; gap: 2px; padding: 2px; border-radius: 14px }
+  .remark { min-height: 100%; padding: 0 0.25em; border-radius: 0.9em; font-size: 1em; line-height: 1.15 }
+  .figure { width: 6.2em }
+  .name { padding: 0 0.5em; line-height: 1.3 }
+
+  .tallies { display: flex; justify-content: space-evenly; gap: 0; width: 100%; border-radius: 0.7em; background: var(--snow) }
+  .slot, .extra { display: none }
+  .score { display: grid; justify-items: center; line-height: 1.1 }
+  .score :global(svg) { width: 1.2em }
+  .exact { color: light-dark(#17692f, #8fe0a5); font-weight: 700 }
+  .over { color: light-dark(#b3331f, #ffb4a8); font-weight: 700 }
+
+  :global(.colony:not(.crowded)) .claimant { grid-row: span 2; height: calc(2 * var(--penguin-height)) }
+
+  /* With more than two, each stands beside its squawk and its tallies. */
+  :global(.crowded) .claimant {
+    grid-template: minmax(0, 1fr) auto / clamp(3.9em, 26%, 5.2em) minmax(0, 1fr);
+    height: var(--penguin-height);
+  }
+
+  :global(.crowded) .figure { grid-area: 1 / 1 / span 2; width: 100% }
+  :global(.crowded) .remark { grid-column: 2 }
+  :global(.crowded) .remark::after { top: calc(50% - 4px); left: -5px; width: 8px; height: 8px; rotate: 135deg }
 }

@@ -58,7 +58,8 @@ fn keep_counts_together(words: Str) -> Text {
   joined
 }
 
-// A slot for each pebble that a penguin is owed, and a count of any extras.
+// A slot for each pebble that a penguin is owed, and a count of any extras. A phone hasn't room for
+// those, and shows a score such as "1/3".
 view Tally(color: Color, count: Int, share: Int) {
   <div class="tally tally-{color.name}" role="img" aria-label="{count} of {share} {color.name}">
     for slot in 0..share {
@@ -67,5 +68,8 @@ view Tally(color: Color, count: Int, share: Int) {
     <b class="extra">
       if count > share { "+{count - share}" }
     </b>
+    <span class="score" class.exact={count == share} class.over={count > share}>
+      <PebbleIcon color={color}/>"{count}/{share}"
+    </span>
   </div>
 }

@@ -29,3 +29,16 @@ strong {
   #goal { margin-top: 2px; font-size: 0.8rem }
   strong { padding: 1px 7px }
 }
+
+@media (width <= 600px) or (height <= 500px) {
+  header { align-items: center; gap: 0 8px; margin-bottom: 2px }
+  h1 { font-size: 0.75rem; line-height: 1.1 }
+  h1 span { font-size: 1.4em }
+  h2 { font-size: 1rem; line-height: 1.15 }
+  #goal { margin: 0; font-size: 0.75rem; line-height: 1.35 }
+}
+
+@media (height <= 500px) and (orientation: landscape) {
+  header { grid-template-columns: 1fr auto 1fr }
+  hgroup { grid-area: auto }
+}

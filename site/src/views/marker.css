@@ -37,3 +37,11 @@ text {
   .glow { animation: pulse 0.8s infinite alternate }
   .knob, .dot { transition: scale 0.14s }
 }
+
+@media (width <= 600px) or (height <= 500px) {
+  /* A phone draws the ring at about two fifths of this size, and these have to stay over 12 pixels. */
+  text { font-size: 35px }
+
+  /* Any larger, and it would pulse over the words that are next to the ring. */
+  .glow { r: 31px }
+}
