@@ -81,8 +81,8 @@ These are only tested:
 - That a truce earns the star just if its try had no hint. Random games in two tabs, with reloads,
   Undo and Start over, are compared with a model.
 - That the game fits a phone. The most crowded rings and some random ones are played to a truce at
-  both sizes, and measured at each step, in the fonts that Chromium has. The size of the words on the ring is
-  tested, but that of the others was only measured by hand.
+  both sizes, and measured at each step, in the fonts that Chromium has. The size of the words on
+  the ring is tested, but that of the others was only measured by hand. No real phone has been tried.
 - All else that the page draws and says, its gestures, links and what it saves.
 - Which noise a step makes, and that none starts while the sound is off.
 - Which move a hint picks where several leave as many arcs right, and that the hints move each
