@@ -25,7 +25,24 @@ It's written in Stet, whose pages are experimental. It has only been tried in Ch
 - **Hint** shows one marker to move or, once the cuts will work, one arc to hand over. It
   heads for the solution that keeps the most of your cuts.
 - **Nests** has twelve rings, and a try with no hint earns a star, which is then kept. The browser
-  remembers those, and whether the sound is on.
+  remembers those, and whether the sound is on. On any ring, the truce's advice ends with
+  "★ No hints" just if that try had none.
+- Every ring has a **grade**. A placing is a set of gaps, as many as the allowance, and it works if
+  its arcs can be given out fairly. A ring is Gentle if at least 1 placing in 250 works, else Tricky
+  if at least 1 in 5,000 does, and else Fierce. Nests and the builder show the grade, and a ring
+  outside the twelve is titled by it.
+- **Explore,** at the top of Nests, finds a ring for the flock and grade that you choose, and the
+  browser remembers that choice. The ring has at least 12 pebbles and 2 colors, and its markers
+  don't start in a placing that works. It never repeats one of the twelve or of Your nests, for the
+  same flock, even turned, flipped or recolored. If none is found in time, the page says so, and
+  nothing changes.
+- At a truce on nest 12 or outside the twelve, **Another nest** finds one with that ring's flock and
+  grade, and leaves the remembered choice alone.
+- **Your nests** lists your rings outside the twelve, and is the same in every tab. A find, a move or
+  a hint lists its ring and puts it first. Undo and Redo are moves, and so is Start over on an
+  unsettled ring. Opening a ring, or beginning it again, is not. No ring ever leaves the list, and
+  the rules for hints and stars cover them all. Rings are separate if their letters or flocks
+  differ. Those that were left half played before there was a list come last.
 - A hint counts against its own ring from the moment it's shown, in every tab, until that ring has
   been settled and then begun again. No reload, other nest, Undo, or Start over on an unsettled ring
   forgives it.
