@@ -3,6 +3,7 @@ must not panic
 
 import ./division { Division, Marker, trimming_keeps_owners }
 import ./fairness { fair_means_all_are_served, is_fair }
+import ./grade { Grade, grade_of, is_exact }
 import ./ring { Ring }
 import ./search
 
@@ -15,6 +16,7 @@ pub type Puzzle {
   pub readonly ring: Ring,
   pub readonly allowance: Size,
   pub readonly solutions: List<Division>,
+  pub readonly grade: Grade,
 }
   // The allowance is always enough: there's no puzzle without a solution to show for it.
   claim @solutions.size >= 1 and @allowance <= max_cuts
@@ -24,6 +26,7 @@ pub type Puzzle {
   // No fewer cuts would do, and no solution is missing.
   claim takes_at_least(@ring, @allowance)
   claim has_every_solution(@solutions, @ring, @allowance)
+  claim is_exact(@grade, @ring, @allowance)
 
 pub spec fn takes_at_least(ring: Ring, cuts: Int) -> Bool {
   every division: Division {
@@ -67,7 +70,9 @@ pub fn Puzzle.solve(ring: Ring) -> Puzzle? {
     invariant takes_at_least(ring, allowance)
 
     solutions = solutions_of(ring, allowance)
-    if not solutions.is_empty() { return Puzzle { ring, allowance, solutions } }
+    if not solutions.is_empty() {
+      return Puzzle { ring, allowance, solutions, grade: grade_of(ring, allowance, solutions) }
+    }
   }
 
   none
