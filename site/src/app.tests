@@ -36,7 +36,7 @@ test "a truce leads to the next nest, which starts afresh, and Back returns" {
 
 test "a link's ring is solved for its allowance, and gets that many markers" {
   tab = open_tab("/?ring=rrrbbbyyy&penguins=3")
-  expect tab.texts(css("h2")) == ["A Homemade Nest"]
+  expect tab.texts(css("h2")) == ["A Gentle Nest"]
   expect tab.texts(css("#goal")) == ["Share every color equally among 3 penguins with 6 cuts"]
   expect tab.count(css(".marker")) == 6
   expect tab.texts(css(".name")) == ["Pip", "Mabel", "Gus"]

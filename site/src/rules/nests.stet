@@ -1,8 +1,10 @@
-// The colony's nests, from easiest to hardest. Only their rings are given here. The page works out
-// each one's allowance when it's opened.
+// The colony's nests, from easiest to hardest. Only their rings are given here. Their grades are
+// worked out as the page is built, and each one's allowance when it's opened.
+import ./grade { Grade }
+import ./puzzle { Puzzle }
 import ./ring { FlockSize, Ring }
 
-pub data Nest { key title: Text, ring: Ring }
+pub data Nest { key title: Text, ring: Ring, grade: Grade }
 
 pub const all: List<Nest> = [
   nest("First Thaw", 2, "rrrrrrbbbb"),
@@ -20,7 +22,8 @@ pub const all: List<Nest> = [
 ]
 
 fn nest(title: Str, flock_size: FlockSize, letters: Str) -> Nest {
-  Nest { title, ring: Ring.parse(letters, flock_size) else panic("this nest can't be shared") }
+  ring = Ring.parse(letters, flock_size) else panic("this nest can't be shared")
+  Nest { title, ring, grade: Puzzle.solve(ring)?.grade else panic("this nest takes too many cuts") }
 }
 
 // It's none for a ring that isn't one of the colony's.

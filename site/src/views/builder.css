@@ -10,7 +10,7 @@ g[aria-pressed="true"] circle { fill: #ffc64a99 }
 g:focus-visible circle { stroke: var(--ink); stroke-width: 5 }
 
 p { margin: 0 }
-#verdict { text-align: center }
+.preview p { text-align: center }
 #verdict b { display: block; font-size: 1.9em; line-height: 1.2 }
 
 .settings { display: grid; gap: 8px }

@@ -1,4 +1,5 @@
-// The dialog in which to build a ring. It's solved after each change, to show its allowance.
+// The dialog in which to build a ring. It's solved after each change, to show its allowance
+// and its grade.
 import icons { Icon }
 import router
 import ../art/pebble { Pebble, PebbleIcon }
@@ -19,7 +20,7 @@ fn choose_flock(size: FlockSize) {
 }
 
 pub view Builder(on.close) {
-  live allowance = Puzzle.solve(draft.ring)?.allowance
+  live puzzle = Puzzle.solve(draft.ring)
 
   fn play() {
     router.push(address.link_to(draft.ring))
@@ -30,13 +31,16 @@ pub view Builder(on.close) {
     <div class="builder">
       <div class="preview">
         <DraftRing/>
-        <p id="verdict" role="status">
-          if @allowance is some(cuts) {
-            "This ring takes " <b>"{cuts} cuts"</b>
+        <div role="status">
+          if @puzzle is some(puzzle) {
+            <p id="verdict">"This ring takes " <b>"{puzzle.allowance} cuts"</b></p>
+            <p>"and is " <b class="grade">{puzzle.grade.label}</b></p>
           } else {
-            "This ring takes " <b>"over {max_cuts} cuts"</b> " Mix it up to play it."
+            <p id="verdict">
+              "This ring takes " <b>"over {max_cuts} cuts"</b> " Mix it up to play it."
+            </p>
           }
-        </p>
+        </div>
       </div>
       <div class="settings">
         <FlockChoice/>
@@ -64,7 +68,7 @@ pub view Builder(on.close) {
             <Icon name={icons.redo_2}/>
           </button>
         </div>
-        <button class="primary" disabled={@allowance is none} on.click={play()}>
+        <button class="primary" disabled={@puzzle is none} on.click={play()}>
           "Play this ring"
         </button>
         <small>"To challenge a friend, play it and send them the page’s address."</small>

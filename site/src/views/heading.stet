@@ -7,7 +7,7 @@ live puzzle = game.round.puzzle
 
 live title = match nests.position_of(@puzzle.ring) {
   some(at) => "Nest {at + 1}: {nests.all[at].title}"
-  none => "A Homemade Nest"
+  none => "A {@puzzle.grade.label} Nest"
 }
 
 pub view Heading() {

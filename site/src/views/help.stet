@@ -20,6 +20,12 @@ pub view Help(on.close) {
       <li><b>"Listen to the squawks,"</b> " and keep adjusting until there are none."</li>
     </ol>
     <p>"A hint shows one step toward the fair division that’s closest to yours."</p>
+    <h4>"Grades"</h4>
+    <p id="grades">
+      "A placing is a choice of gaps for all your markers, and it works if its arcs can be given out "
+      "fairly. A ring is " <b>"Gentle"</b> " if at least 1 placing in 250 works, or else " <b>"Tricky"</b>
+      " if at least 1 in 5,000 does. Any other ring is " <b>"Fierce"</b> "."
+    </p>
     <h4>"With a keyboard"</h4>
     <p>
       "Tab to a marker, and move it with the arrow keys. Tab to an arc, and press a penguin’s "
