@@ -140,6 +140,17 @@ test "opening a ring saves nothing, so it's no trouble if there's no room" {
   expect tab.stored_keys(:local) == []
 }
 
+test "the truce's advice has the star just if that try had no hint, whatever was earned before" {
+  set_time_limit(120s)
+  tab = open_tab(first_nest)
+  for (has_hint, ending) in [(false, " {starred}"), (true, ""), (false, " {starred}")] {
+    if has_hint { tab.click("Hint") }
+    win_first_nest(tab)
+    expect tab.texts(css("#advice")) == ["Truce! Everyone has 3 red and 2 blue.{ending}"]
+    tab.click("Start over")
+  }
+}
+
 // The rest plays the first nest at random in two tabs, and judges each truce by a plain model.
 
 type Happening = hint | truce | new_try
@@ -210,6 +221,7 @@ fn act(tab: BrowserTab, at: Size, action: Action, edit model: Model) -> Text? {
       tab.store(:local, "pebble-truce-progress", none)
       step(tab, at, edit model)
       while not is_settled(tab) { step(tab, at, edit model) }
+      expect tab.texts(css("#advice"))[0].ends_with(starred) == not model.is_helped[at]
       return if model.is_helped[at] { "helped" } else { "unaided" }
     }
     :undo | :redo | :start_over => {

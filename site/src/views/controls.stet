@@ -6,6 +6,8 @@ import ../rules/squawk { list_colors }
 import ../state/address
 import ../state/game
 import ../state/hand
+import ../state/hints
+import ../state/progress { Standing }
 import ./menu
 
 live division = game.round.division
@@ -38,7 +40,8 @@ pub view Controls() {
 
 fn advice() -> Text {
   if game.is_won {
-    return "Truce! Everyone has {list_colors(color => @division.ring.share(color))}."
+    truce = "Truce! Everyone has {list_colors(color => @division.ring.share(color))}."
+    return if hints.had_hint { truce } else { "{truce} {Standing.unaided.label}" }
   }
 
   if game.hinted is some(step) { return "Hint: {describe(step)}." }

@@ -15,7 +15,7 @@ test "the egg hatches when the division is fair, and not when it's merely all ha
   expect tab.count(css(".chick")) == 0
 
   place_marker(tab, 1, 8)
-  expect advice_in(tab) == "Truce! Everyone has 3 red and 2 blue."
+  expect advice_in(tab) == "Truce! Everyone has 3 red and 2 blue. ★ No hints"
   expect tab.count(css(".chick")) == 1 and tab.count(css(".dancing")) == 2
 }
 

@@ -34,7 +34,9 @@ view Choice(number: Int, nest: Nest, on.choose) {
       <g transform="scale(1.6)"><Egg is_hatched={@standing != :disputed}/></g>
     </svg>
     <b>"{number}. {nest.title}"</b>
-    <small>"{nest.ring.flock_size} penguins · " <span class="grade">{nest.grade.label}</span></small>
+    <small>
+      "{nest.ring.flock_size} penguins · " <span class="grade">{nest.grade.label}</span>
+    </small>
     <small class="standing standing-{@standing.name}">{@standing.label}</small>
   </a>
 }

@@ -116,5 +116,5 @@ test "the page can still be played if its saved progress is damaged, or there's 
 
   tab.reload()
   win_first_nest(tab)
-  expect tab.texts(css("#advice")) == ["Truce! Everyone has 3 red and 2 blue."]
+  expect tab.texts(css("#advice")) == ["Truce! Everyone has 3 red and 2 blue. ★ No hints"]
 }
