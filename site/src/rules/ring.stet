@@ -62,6 +62,11 @@ pub fn Ring.letters(self) -> Text { @pebbles.map(color => "{color.letter}").join
 // The name that things are saved under for this ring.
 pub fn Ring.key(self) -> Text { "{@letters()}/{@flock_size}" }
 
+pub fn Ring.from_key(key: Str) -> Ring? {
+  (letters, flock_size) = key.cut('/')
+  Ring.parse(letters, try FlockSize.of(try flock_size?.to_int()))
+}
+
 pub fn Ring.flock(self) -> List<Penguin> {
   claim result.size == @flock_size and result.all_distinct(penguin => penguin)
   claim every penguin: Penguin { result.has(penguin) == @is_shared_by(penguin) }

@@ -24,7 +24,12 @@ test "a ring has at most 30 pebbles" {
   expect Ring.parse("r".repeat(32), 2) is none
 }
 
-test "a ring's letters read back as the same ring" (seed: u32, flock_size: FlockSize) {
+test "a ring's letters and its key read back as the same ring" (seed: u32, flock_size: FlockSize) {
   ring = full_ring(seed, flock_size, 5)
   expect Ring.parse(ring.letters(), flock_size) == ring
+  expect Ring.from_key(ring.key()) == ring
+}
+
+test "a key that names no ring is refused" {
+  expect Ring.from_key(each("", "rrbb", "rrbb/", "rrbb/1", "rrbb/3", "rrbb/2/2")) is none
 }

@@ -3,6 +3,15 @@ must not panic
 
 import json { Json }
 
+// How a ring has been settled, from worst to best.
+pub table Standing | label: Str {
+  disputed         | "In dispute"
+  helped           | "✓ Settled"
+  unaided          | "★ No hints"
+}
+
+Standing is Json
+
 // What has become of the last hint on a ring. This is the same in every tab.
 pub type Debt = clear | hinted | left_settled | played_on
 Debt is Json

@@ -3,16 +3,10 @@ import json { Json }
 import storage
 import ../rules/nests { Nest }
 import ../rules/ring { Ring }
-
-pub table Standing | label: Str {
-  disputed         | "In dispute"
-  helped           | "✓ Settled"
-  unaided          | "★ No hints"
-}
+import ../rules/star { Standing }
 
 // The keys are the nests' titles.
 data Saved { standings: Map<Text, Standing> = Map() }
-Standing is Json
 Saved is Json
 
 live saved = storage.slot("pebble-truce-progress", Saved {})

@@ -3,11 +3,11 @@ import icons { Icon }
 import ../rules/nests
 import ../rules/round { Step }
 import ../rules/squawk { list_colors }
+import ../rules/star { Standing }
 import ../state/address
 import ../state/game
 import ../state/hand
 import ../state/hints
-import ../state/progress { Standing }
 import ./menu
 
 live division = game.round.division

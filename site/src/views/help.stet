@@ -23,7 +23,10 @@ pub view Help(on.close) {
     <h4>"Grades"</h4>
     <p id="grades">
       "A placing is a choice of gaps for all your markers, and it works if its arcs can be given out "
-      "fairly. A ring is " <b>"Gentle"</b> " if at least 1 placing in 250 works, or else " <b>"Tricky"</b>
+      "fairly. A ring is "
+      <b>"Gentle"</b>
+      " if at least 1 placing in 250 works, or else "
+      <b>"Tricky"</b>
       " if at least 1 in 5,000 does. Any other ring is " <b>"Fierce"</b> "."
     </p>
     <h4>"With a keyboard"</h4>
