@@ -51,10 +51,31 @@ pub fn open_nest(tab: BrowserTab, number: Int) {
   tab.click(css("#nest-{number}"))
 }
 
-// What Nests says of each nest.
+// What Nests says of each of the twelve.
 pub fn standings_in(tab: BrowserTab) -> List<Text> {
   tab.click("Nests")
-  standings = tab.texts(css(".standing"))
+  standings = tab.texts(css("#twelve .standing"))
   tab.click("Close")
   standings
+}
+
+// The link of each ring in Your nests, and what's said of it. This uses the keyboard, which is quicker.
+pub fn your_nests_in(tab: BrowserTab) -> List<Text> {
+  tab.press_in("Nests", "enter")
+  words = tab.texts(css("#yours small"))
+  entries = List.filled_by(words.size / 2, at => {
+    link = tab.attribute(css("#yours a:nth-child({at + 1})"), "href") else panic("it has no link")
+    "{link} {words[2 * at]} {words[2 * at + 1]}"
+  })
+
+  tab.press("escape")
+  entries
+}
+
+// The counts of the twelve and of Your nests.
+pub fn counts_in(tab: BrowserTab) -> List<Text> {
+  tab.press_in("Nests", "enter")
+  counts = tab.texts(css("#settled, #yours p")).map(words => Text(words.cut('.').0))
+  tab.press("escape")
+  counts
 }

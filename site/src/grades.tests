@@ -1,5 +1,6 @@
 // A ring's grade is the same wherever it's shown.
 import test_tabs { css, open_tab }
+import ./gestures { your_nests_in }
 
 with test_tabs
 
@@ -29,6 +30,8 @@ test "a ring outside the twelve is titled by its grade, and the builder agrees" 
   )
   tab.click("Build")
   expect tab.texts(css(".preview b")) == ["{cuts} cuts", grade]
+  tab.press("escape")
+  expect your_nests_in(tab) == []
 }
 
 test "the builder's grade follows each change, and a ring that's refused has none" {

@@ -5,12 +5,14 @@ import ../rules/hint { hint_for }
 import ../rules/ring { Penguin }
 import ../rules/round { Round, Step }
 import ../rules/squawk { mood_of, speaker }
+import ../rules/star { Standing }
 import ./address
 import ./hand
 import ./hints
 import ./progress
 import ./sound
 import ./unfinished
+import ./your_nests
 
 pub var round = wanted_round().0
 
@@ -77,7 +79,7 @@ pub fn ask_for_hint() {
   if @is_won { return }
 
   hints.note(@round.puzzle.ring, :hint)
-  if @can_start_over { save() }
+  if @can_start_over { save() } else { your_nests.put_first(@round.puzzle) }
 }
 
 fn change_to(take next: Round) {
@@ -93,11 +95,18 @@ fn save() {
   ring = @round.puzzle.ring
   hints.note(ring, :move(@is_won))
   if @is_won { progress.record_truce(ring, hints.had_hint) }
+  your_nests.put_first(@round.puzzle, standing())
   if @is_won or not (@can_start_over or hints.had_hint) { return unfinished.forget(ring) }
   unfinished.keep(ring, unfinished.Attempt {
     markers: @round.division.markers,
     had_hint: hints.had_hint,
   })
+}
+
+// What this try has earned so far.
+fn standing() -> Standing {
+  if not @is_won { return :disputed }
+  if hints.had_hint { :helped } else { :unaided }
 }
 
 fn clear_the_table() {

@@ -17,3 +17,6 @@ a[aria-current] { border-color: var(--primary-text) }
 svg { width: 104px }
 .standing-helped { color: light-dark(#217a3c, #8fe0a5); font-weight: 700 }
 .standing-unaided { color: light-dark(#a35a00, #ffd15c); font-weight: 700 }
+
+h4 { margin: 16px 0 0; font-size: 1.1rem }
+#yours p { margin: 4px 0 12px }

@@ -1,10 +1,14 @@
 // The dialog in which to choose a nest.
 import ../art/egg { Egg }
 import ../art/rim { Rim }
-import ../rules/nests { Nest }
+import ../rules/grade { Grade }
+import ../rules/nests
+import ../rules/ring { Ring }
+import ../rules/star { Standing }
 import ../state/address
 import ../state/game
 import ../state/progress
+import ../state/your_nests
 import ./panel { Panel }
 
 pub view Picker(on.close) {
@@ -12,31 +16,55 @@ pub view Picker(on.close) {
     <p id="settled">
       "{progress.settled_count} of {nests.all.size} nests settled. A truce with no hints earns a star."
     </p>
-    <div class="nests">
+    <div id="twelve" class="nests">
       for at, nest in nests.all {
-        <Choice number={at + 1} nest={nest} on.choose={on.close()}/>
+        <Choice
+          id="nest-{at + 1}"
+          title="{at + 1}. {nest.title}"
+          ring={nest.ring}
+          grade={nest.grade}
+          standing={progress.standing_of(nest)}
+          on.click={on.close()}
+        />
       }
     </div>
+    <YourNests on.choose={on.close()}/>
   </Panel>
 }
 
-view Choice(number: Int, nest: Nest, on.choose) {
-  live standing = progress.standing_of(nest)
+view YourNests(on.choose) {
+  <section id="yours" aria-labelledby="yours-title">
+    <h4 id="yours-title">"Your nests"</h4>
+    if your_nests.entries.is_empty() {
+      <p>
+        "None yet. Find a nest, or play one that you’ve built or been sent, and it’s kept here."
+      </p>
+    } else {
+      <p>"{your_nests.settled_count} of {your_nests.entries.size} settled"</p>
+      <div class="nests">
+        for entry in your_nests.entries key entry.ring.key() {
+          <Choice
+            ring={entry.ring}
+            grade={entry.grade}
+            standing={entry.standing}
+            on.click={on.choose()}
+          />
+        }
+      </div>
+    }
+  </section>
+}
 
-  <a
-    id="nest-{number}"
-    href={address.link_to(nest.ring)}
-    aria-current={if nest.ring == game.round.puzzle.ring { "page" }}
-    on.click={on.choose()}
-  >
+view Choice(ring: Ring, grade: Grade?, standing: Standing, title: Str? = none, ...a) {
+  <a href={address.link_to(ring)} aria-current={if ring == game.round.puzzle.ring { "page" }} ...>
     <svg viewBox="-320 -320 640 640" aria-hidden="true">
-      <Rim pebbles={nest.ring.pebbles}/>
-      <g transform="scale(1.6)"><Egg is_hatched={@standing != :disputed}/></g>
+      <Rim pebbles={ring.pebbles}/>
+      <g transform="scale(1.6)"><Egg is_hatched={standing != :disputed}/></g>
     </svg>
-    <b>"{number}. {nest.title}"</b>
+    if title is some(words) { <b>{words}</b> }
     <small>
-      "{nest.ring.flock_size} penguins · " <span class="grade">{nest.grade.label}</span>
+      "{ring.flock_size} penguins · " <span class="grade">{grade?.label else "…"}</span>
     </small>
-    <small class="standing standing-{@standing.name}">{@standing.label}</small>
+    <small class="standing standing-{standing.name}">{standing.label}</small>
   </a>
 }

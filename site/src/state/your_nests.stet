@@ -1,0 +1,68 @@
+// The rings outside the twelve that have been found or played. These are saved in the browser.
+//
+// A slot can lose a change when two tabs save it at once. So each ring has a key of its own for each
+// standing that it has had, and no key is ever removed.
+import json { Json }
+import storage
+import widgets/toasts
+import ../rules/grade { Grade }
+import ../rules/listing { Note, entries_from }
+import ../rules/nests
+import ../rules/puzzle { Puzzle }
+import ../rules/ring { Ring }
+import ../rules/star { Standing }
+
+const prefix = "pebble-truce-yours/"
+
+// The grade is saved because it can take a second to work out.
+data Saved { turn: Size = 0, grade: Grade? = none }
+Saved is Json { is_saved = true }
+
+var notes = read_notes()
+
+// The notes that there has been no room for, by their keys.
+var unsaved = Map<Text, Note>()
+
+live other_tabs = storage.watch(prefix, on.outside_change: catch_up())
+
+pub live entries = entries_from(@notes)
+pub live settled_count = @entries.count(entry => entry.standing != :disputed)
+
+// Lists a ring first, unless it's one of the twelve. It keeps any better standing that it has.
+pub fn put_first(puzzle: Puzzle, standing: Standing = :disputed) {
+  if nests.position_of(puzzle.ring) is not none { return }
+
+  catch_up()
+  last_turn = @notes.map(note => note.turn).max() else 0
+  keep(Note { ring: puzzle.ring, standing, turn: last_turn + 1, grade: puzzle.grade })
+}
+
+// A tab that has been asleep may not have heard of another's notes yet.
+fn catch_up() { @notes = read_notes() + @unsaved.values() }
+
+fn keep(note: Note) {
+  had_room = @unsaved.is_empty()
+  @notes.push(note)
+  @unsaved["{prefix}{note.ring.key()}/{note.standing.name}"] = note
+  @unsaved.retain((key, it) => {
+    not Storage.set(:local, key, json.encode(Saved { turn: it.turn, grade: it.grade }))
+  })
+
+  if had_room and not @unsaved.is_empty() {
+    toasts.show("This browser couldn’t save Your nests.", kind: :error)
+  }
+}
+
+fn read_notes() -> List<Note> { Storage.keys(:local).filter_map(key => read_note(key)) }
+
+// The key alone gives the ring and its standing, so they outlast any damage to what's under it.
+fn read_note(key: Str) -> Note? {
+  (ring_key, standing_name) = (try key.strip_prefix(prefix)).cut_last('/')
+  saved = json.try_decode<Saved>(try Storage.get(:local, key)) else Saved {}
+  Note {
+    ring: try Ring.from_key(ring_key),
+    standing: try Standing.from_name(try standing_name),
+    turn: saved.turn,
+    grade: saved.grade,
+  }
+}

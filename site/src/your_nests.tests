@@ -1,0 +1,137 @@
+// The list of the rings outside the twelve.
+import test_tabs { BrowserTab, css, open_tab }
+import ./gestures { counts_in, gaps, open_nest, owners, place_marker, standings_in, your_nests_in }
+
+with test_tabs
+
+const small = "?ring=rrbb&penguins=2"
+const other = "?ring=bbrr&penguins=2"
+
+fn entry(link: Str, standing: Str = "In dispute") -> Text {
+  "{link} {link.cut_last('=').1 else ""} penguins · Gentle {standing}"
+}
+
+// Settles a ring of four pebbles, from its start.
+fn settle(tab: BrowserTab) {
+  expect gaps(tab) == [0, 1]
+  for _ in 0..2 { tab.press_in("Marker 2", "right") }
+  tab.press_in("Marker 1", "right")
+  tab.press_in(css("#arc-1"), "p")
+  tab.press_in(css("#arc-2"), "m")
+}
+
+test "the list says how to fill it, and the twelve never join it" {
+  tab = open_tab("/")
+  tab.press("h")
+  tab.press_in("Marker 1", "left")
+  expect your_nests_in(tab) == []
+  tab.click("Nests")
+  expect tab.has_text(css("#yours"), "Find a nest, or play one that you’ve built or been sent")
+}
+
+test "a hint lists a ring, which earns its star only in a new try, and then keeps it" {
+  set_time_limit(120s)
+  tab = open_tab("/{small}")
+  tab.click("Hint")
+  expect your_nests_in(tab) == [entry(small)]
+  expect counts_in(tab) == ["0 of 12 nests settled", "0 of 1 settled"]
+
+  settle(tab)
+  expect tab.texts(css("#advice")) == ["Truce! Everyone has 1 red and 1 blue."]
+  expect your_nests_in(tab) == [entry(small, "✓ Settled")]
+
+  tab.click("Start over")
+  settle(tab)
+  expect tab.texts(css("#advice")) == ["Truce! Everyone has 1 red and 1 blue. ★ No hints"]
+  expect your_nests_in(tab) == [entry(small, "★ No hints")]
+  expect counts_in(tab) == ["0 of 12 nests settled", "1 of 1 settled"]
+
+  tab.click("Start over")
+  tab.click("Hint")
+  settle(tab)
+  tab.reload()
+  expect your_nests_in(tab) == [entry(small, "★ No hints")]
+}
+
+test "a ring that repeats one of the twelve has a star of its own" {
+  link = "?ring=bbbbrrrrrr&penguins=2"
+  tab = open_tab("/{link}")
+  expect tab.texts(css("h2")) == ["A Gentle Nest"]
+  place_marker(tab, 1, 2)
+  place_marker(tab, 2, 7)
+  tab.press_in(css("#arc-1"), "p")
+  tab.press_in(css("#arc-2"), "m")
+  expect your_nests_in(tab) == [entry(link, "★ No hints")]
+  expect standings_in(tab)[0] == "In dispute"
+}
+
+test "rings are separate if their letters or their flocks differ" {
+  links = ["?ring=rrrr&penguins=2", "?ring=rrrr&penguins=4", "?ring=bbbb&penguins=2"]
+  tab = open_tab("/")
+  for link in links {
+    tab.visit("/{link}")
+    tab.press_in(css("#arc-1"), "p")
+  }
+
+  expect your_nests_in(tab) == links.reversed().map(link => entry(link))
+}
+
+test "any move or hint puts its ring first, in every tab" {
+  (first, second) = (open_tab("/{small}"), open_tab("/{other}"))
+  for key in ["p", "m", "ctrl+z"] { first.press_in(css("#arc-1"), key) }
+  second.press("h")
+  expect your_nests_in(first) == [entry(other), entry(small)]
+
+  (target, key) = each(
+    (css("#arc-2"), "m"),
+    (css("#marker-2"), "right"),
+    (Text("Hint"), "enter"),
+    (Text("Undo"), "enter"),
+    (Text("Redo"), "enter"),
+    (Text("Start over"), "enter"),
+  )
+  first.press_in(target, key)
+  expect your_nests_in(second) == [entry(small), entry(other)]
+}
+
+test "pressing a ring opens it as it was left, and neither that nor a new try moves it" {
+  set_time_limit(120s)
+  (first, second) = (open_tab("/{small}"), open_tab("/{other}"))
+  first.press_in(css("#arc-2"), "m")
+  settle(second)
+  open_nest(first, 1)
+  first.click("Nests")
+  first.click(css("#yours a:nth-child(2)"))
+  expect (first.address(), owners(first), first.count(css("dialog"))) == ("/{small}", "?M", 0)
+  expect your_nests_in(first) == [entry(other, "★ No hints"), entry(small)]
+
+  first.press("h")
+  second.click("Start over")
+  expect your_nests_in(first) == [entry(small), entry(other, "★ No hints")]
+}
+
+test "a tab that hasn't heard of another's ring or star drops neither" {
+  tab = open_tab("/{small}")
+  for (key, turn) in [("rrbb/2/unaided", 7), ("bbrr/2/disputed", 8)] {
+    saved = "\{\"turn\":{turn},\"grade\":\"gentle\"\}"
+    tab.store(:local, "pebble-truce-yours/{key}", saved, is_heard: false)
+  }
+
+  tab.press("h")
+  settle(tab)
+  expect your_nests_in(tab) == [entry(small, "★ No hints"), entry(other)]
+}
+
+test "a ring that there's no room for stays listed, and is saved once there is" {
+  tab = open_tab("/{small}")
+  tab.set_storage_full(true)
+  settle(tab)
+  expect tab.has_text(css(".toast"), "This browser couldn’t save Your nests.")
+  expect tab.count(css(".toast")) == 1
+  expect your_nests_in(tab) == [entry(small, "★ No hints")]
+
+  tab.set_storage_full(false)
+  tab.press("ctrl+z")
+  tab.reload()
+  expect your_nests_in(tab) == [entry(small, "★ No hints")]
+}
