@@ -1,5 +1,5 @@
 // The list of the rings outside the twelve.
-import test_tabs { BrowserTab, css, open_tab }
+import test_tabs { BrowserTab, css, open_tab, wait }
 import ./gestures { counts_in, gaps, open_nest, owners, place_marker, standings_in, your_nests_in }
 
 with test_tabs
@@ -133,5 +133,49 @@ test "a ring that there's no room for stays listed, and is saved once there is" 
   tab.set_storage_full(false)
   tab.press("ctrl+z")
   tab.reload()
+  expect your_nests_in(tab) == [entry(small, "★ No hints")]
+}
+
+// What the page saved for a half-played ring before there was a list.
+fn old_attempt(key: Str) -> Text {
+  "\"{key}\":" + `{"markers":[{"gap":0,"owner":"pip"},{"gap":1}],"had_hint":false}`
+}
+
+fn store_old_attempts(tab: BrowserTab, keys: [Str]) {
+  tab.store(:local, "pebble-truce-unfinished", "\{{keys.map(key => old_attempt(key)).join(",")}\}")
+}
+
+test "a ring that was half played before there was a list is in it, and old stars are kept" {
+  tab = open_tab("/")
+  store_old_attempts(tab, ["rrbb/2", "bbbyrrybryrrry/2"])
+  tab.store(:local, "pebble-truce-progress", `{"standings":{"First Thaw":"unaided"}}`)
+  tab.reload()
+  wait(1s)
+  expect your_nests_in(tab) == [entry(small)] and standings_in(tab)[0] == "★ No hints"
+  tab.click("Nests")
+  tab.click(css("#yours a"))
+  expect (tab.address(), owners(tab)) == ("/{small}", "P?")
+}
+
+test "old rings come last, with their own grades, and stay once they're no longer half played" {
+  tab = open_tab("/{other}")
+  tab.press("h")
+  store_old_attempts(tab, ["rrbb/2", "bbbrrrrrbbrbrrrrrbbr/4"])
+  wait(1s)
+  fierce = "?ring=bbbrrrrrbbrbrrrrrbbr&penguins=4 4 penguins · Fierce In dispute"
+  expect your_nests_in(tab) == [entry(other), fierce, entry(small)]
+
+  store_old_attempts(tab, [])
+  tab.reload()
+  expect your_nests_in(tab) == [entry(other), fierce, entry(small)]
+}
+
+test "damage to what's saved loses no ring and no star, and lists nothing that can't be played" {
+  tab = open_tab("/")
+  store_old_attempts(tab, ["rrb/2", "rrrrbbbbyyyy/4"])
+  tab.store(:local, "pebble-truce-yours/rrbb/2/unaided", `{"turn":`)
+  tab.store(:local, "pebble-truce-yours/nonsense", `{}`)
+  tab.reload()
+  wait(1s)
   expect your_nests_in(tab) == [entry(small, "★ No hints")]
 }

@@ -10,6 +10,8 @@ Attempt is Json
 
 live saved = storage.slot("pebble-truce-unfinished", Map<Text, Attempt>())
 
+pub live rings = @saved.value.keys().filter_map(key => Ring.from_key(key))
+
 pub fn attempt_at(ring: Ring) -> Attempt? { @saved.value.get(ring.key()) }
 
 pub fn keep(ring: Ring, attempt: Attempt) { @saved.change(it => it[ring.key()] = attempt) }

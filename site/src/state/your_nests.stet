@@ -5,12 +5,14 @@
 import json { Json }
 import storage
 import widgets/toasts
+import worker
 import ../rules/grade { Grade }
 import ../rules/listing { Note, entries_from }
 import ../rules/nests
 import ../rules/puzzle { Puzzle }
 import ../rules/ring { Ring }
 import ../rules/star { Standing }
+import ./unfinished
 
 const prefix = "pebble-truce-yours/"
 
@@ -25,8 +27,29 @@ var unsaved = Map<Text, Note>()
 
 live other_tabs = storage.watch(prefix, on.outside_change: catch_up())
 
-pub live entries = entries_from(@notes)
+// Rings that were left half played before there was a list have no notes, so they come last.
+live half_played =
+  unfinished.rings.filter(ring => nests.position_of(ring) is none).map(ring => Note { ring })
+
+// Only damaged storage can name a ring that takes too many cuts.
+var refused = Set<Ring>()
+
+pub live entries = entries_from(@notes + @half_played).filter(it => not @refused.has(it.ring))
 pub live settled_count = @entries.count(entry => entry.standing != :disputed)
+
+live first_ungraded: Ring? = @entries.first_where(entry => entry.grade is none)?.ring
+
+// Many such rings could take seconds, so they're graded in a worker, and just once.
+task grade_old_rings {
+  restart on @first_ungraded
+
+  ring = @first_ungraded else return
+  answer = await worker.run(() => Puzzle.solve(ring)?.grade)
+  grade = answer else Puzzle.solve(ring)?.grade
+  catch_up()
+  entry = @entries.first_where(it => it.ring == ring) else return
+  if grade is none { @refused.add(ring) } else { keep(Note { ..entry, grade }) }
+}
 
 // Lists a ring first, unless it's one of the twelve. It keeps any better standing that it has.
 pub fn put_first(puzzle: Puzzle, standing: Standing = :disputed) {
