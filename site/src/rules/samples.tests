@@ -40,3 +40,24 @@ pub fn random_ring(seed: u32, flock_size: FlockSize, size: Int) -> Ring {
   rng.shuffle(edit pebbles)
   Ring.from_pebbles(pebbles, flock_size) else panic("each color was added for the whole flock")
 }
+
+// Reads a ring from each pebble, both ways round, and numbers its colors as they come. The least of
+// those readings is the same for two rings just if one repeats the other.
+pub fn shape_of(ring: Ring) -> Text {
+  size = ring.pebbles.size
+  var readings = List<Text>()
+  for start in 0..size {
+    for direction in [1, -1] {
+      var seen = Set<Color>(), reading = "{ring.flock_size}/"
+      for step in 0..size {
+        color = ring.pebbles[(start + direction * step).floor_mod(size)]
+        seen.add(color)
+        reading.add("{seen.position(color) else never}")
+      }
+
+      readings.push(reading)
+    }
+  }
+
+  readings.min() else panic("a ring has pebbles")
+}
