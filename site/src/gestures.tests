@@ -59,7 +59,8 @@ pub fn standings_in(tab: BrowserTab) -> List<Text> {
   standings
 }
 
-// The link of each ring in Your nests, and what's said of it. This uses the keyboard, which is quicker.
+// The link of each ring in Your nests, and what's said of it. This uses the keyboard, which is
+// quicker.
 pub fn your_nests_in(tab: BrowserTab) -> List<Text> {
   tab.press_in("Nests", "enter")
   words = tab.texts(css("#yours small"))

@@ -17,7 +17,7 @@ pub table Grade | label: Str {
 Grade is Json
 
 // A set of gaps, in clockwise order from the top.
-type Placing = List<Size>
+pub type Placing = List<Size>
 
 spec fn has_cuts(division: Division, placing: [Size]) -> Bool {
   placing.strictly_sorted((a, b) => a < b)
@@ -25,7 +25,7 @@ spec fn has_cuts(division: Division, placing: [Size]) -> Bool {
 }
 
 // This is about all the fair divisions that there are, and not just those that the search found.
-spec fn works(placing: [Size], ring: Ring, allowance: Int) -> Bool {
+pub spec fn works(placing: [Size], ring: Ring, allowance: Int) -> Bool {
   any division: Division {
     is_solution(division, ring, allowance) and has_cuts(division, placing)
   }
@@ -68,7 +68,7 @@ pub fn grade_of(ring: Ring, allowance: Size, solutions: [Division]) -> Grade {
   if i128(working.size) * 5000 >= placings { :tricky } else { :fierce }
 }
 
-fn placing_of(division: Division) -> Placing {
+pub fn placing_of(division: Division) -> Placing {
   claim has_cuts(division, result)
 
   division.markers.map(marker => marker.gap).sorted()

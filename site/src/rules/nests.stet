@@ -4,7 +4,7 @@ import ./grade { Grade }
 import ./puzzle { Puzzle }
 import ./ring { FlockSize, Ring }
 
-pub data Nest { key title: Text, ring: Ring, grade: Grade }
+pub data Nest { key title: Text, ring: Ring }
 
 pub const all: List<Nest> = [
   nest("First Thaw", 2, "rrrrrrbbbb"),
@@ -19,11 +19,13 @@ pub const all: List<Nest> = [
   nest("The Long Night", 3, "brrgrybbrrgbyyygbbgggyry"),
   nest("Ruffled Feathers", 4, "bbbybrbyrrryryrrbbbr"),
   nest("The Great Treaty", 4, "rryryyyrbryybryrbrrbbrbybrrb"),
-]
+].map(it => it else panic("this nest can't be shared"))
 
-fn nest(title: Str, flock_size: FlockSize, letters: Str) -> Nest {
-  ring = Ring.parse(letters, flock_size) else panic("this nest can't be shared")
-  Nest { title, ring, grade: Puzzle.solve(ring)?.grade else panic("this nest takes too many cuts") }
+pub const grades: List<Grade> =
+  all.map(it => Puzzle.solve(it.ring)?.grade else panic("this nest takes too many cuts"))
+
+fn nest(title: Str, flock_size: FlockSize, letters: Str) -> Nest? {
+  Nest { title, ring: try Ring.parse(letters, flock_size) }
 }
 
 // It's none for a ring that isn't one of the colony's.

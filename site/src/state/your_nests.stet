@@ -1,11 +1,11 @@
 // The rings outside the twelve that have been found or played. These are saved in the browser.
 //
-// A slot can lose a change when two tabs save it at once. So each ring has a key of its own for each
-// standing that it has had, and no key is ever removed.
+// A slot can lose a change when two tabs save it at once. So each ring has a key of its own for
+// each standing that it has had, and no key is ever removed.
 import json { Json }
 import storage
-import widgets/toasts
 import worker
+import widgets/toasts
 import ../rules/grade { Grade }
 import ../rules/listing { Note, entries_from }
 import ../rules/nests

@@ -22,7 +22,7 @@ pub view Picker(on.close) {
           id="nest-{at + 1}"
           title="{at + 1}. {nest.title}"
           ring={nest.ring}
-          grade={nest.grade}
+          grade={nests.grades[at]}
           standing={progress.standing_of(nest)}
           on.click={on.close()}
         />

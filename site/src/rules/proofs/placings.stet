@@ -1,7 +1,7 @@
 // Why a puzzle's solutions have just the placings that work.
 part of grade
 
-proof fn solutions_have_every_placing(
+pub proof fn solutions_have_every_placing(
   ring: Ring,
   allowance: Size,
   solutions: [Division],
