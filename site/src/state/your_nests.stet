@@ -60,6 +60,11 @@ pub fn put_first(puzzle: Puzzle, standing: Standing = :disputed) {
   keep(Note { ring: puzzle.ring, standing, turn: last_turn + 1, grade: puzzle.grade })
 }
 
+pub fn latest_rings() -> List<Ring> {
+  catch_up()
+  @entries.map(entry => entry.ring)
+}
+
 // A tab that has been asleep may not have heard of another's notes yet.
 fn catch_up() { @notes = read_notes() + @unsaved.values() }
 

@@ -9,6 +9,7 @@ import ../rules/puzzle { Puzzle, max_cuts }
 import ../rules/ring { Color, FlockSize, Ring, max_pebbles }
 import ../state/address
 import ../state/draft
+import ./flock_buttons { FlockButtons }
 import ./panel { Panel }
 
 fn shuffle(ring: Ring) {
@@ -100,17 +101,7 @@ view DraftRing() {
 view FlockChoice() {
   <div class="setting">
     <p>"Penguins"</p>
-    <div class="segmented" role="group" aria-label="Penguins">
-      for size in 2..=4 {
-        <button
-          aria-label="{size} penguins"
-          aria-pressed={draft.ring.flock_size == size}
-          on.click={choose_flock(size)}
-        >
-          "{size}"
-        </button>
-      }
-    </div>
+    <FlockButtons chosen={draft.ring.flock_size} on.choose={choose_flock(value)}/>
   </div>
 }
 

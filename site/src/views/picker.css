@@ -19,4 +19,5 @@ svg { width: 104px }
 .standing-unaided { color: light-dark(#a35a00, #ffd15c); font-weight: 700 }
 
 h4 { margin: 16px 0 0; font-size: 1.1rem }
-#yours p { margin: 4px 0 12px }
+p { margin: 4px 0 12px }
+#explore h4 { margin: 0 0 6px }

@@ -6,13 +6,17 @@ import ../rules/nests
 import ../rules/ring { Ring }
 import ../rules/star { Standing }
 import ../state/address
+import ../state/explore
 import ../state/game
 import ../state/progress
 import ../state/your_nests
+import ./flock_buttons { FlockButtons }
 import ./panel { Panel }
 
 pub view Picker(on.close) {
   <Panel title="The colony" on.close={on.close()}>
+    <Explore on.find={on.close()}/>
+    <h4>"The twelve"</h4>
     <p id="settled">
       "{progress.settled_count} of {nests.all.size} nests settled. A truce with no hints earns a star."
     </p>
@@ -30,6 +34,31 @@ pub view Picker(on.close) {
     </div>
     <YourNests on.choose={on.close()}/>
   </Panel>
+}
+
+view Explore(on.find) {
+  <section id="explore" aria-labelledby="explore-title">
+    <h4 id="explore-title">"Explore"</h4>
+    <div class="row">
+      <div class="row">
+        <span aria-hidden="true">"Penguins"</span>
+        <FlockButtons chosen={explore.choice.flock_size} on.choose={explore.choose_flock(value)}/>
+      </div>
+      <div class="segmented" role="group" aria-label="Grade">
+        for grade in Grade.all {
+          <button
+            aria-pressed={explore.choice.grade == grade}
+            on.click={explore.choose_grade(grade)}
+          >
+            {grade.label}
+          </button>
+        }
+      </div>
+      <button class="primary" on.click={if explore.open_new_nest(explore.choice) { on.find() }}>
+        "Find a nest"
+      </button>
+    </div>
+  </section>
 }
 
 view YourNests(on.choose) {
