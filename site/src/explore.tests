@@ -1,6 +1,6 @@
 // Finding new nests. rules/exploring.tests has what's true of the rings that are found.
 import test_tabs { BrowserTab, css, open_tab }
-import ./gestures { gaps, give_arc, owners, your_nests_in }
+import ./gestures { follow_hint, gaps, give_arc, is_settled, owners, your_nests_in }
 import ./rules/grade { Grade }
 import ./scarce { list_every_gentle_ring_for_four }
 
@@ -79,4 +79,37 @@ test "once the rings run out, the page says so, and the game and the list stay a
   expect find(tab, ["4 penguins"]) == "" and owners(tab) == "P?"
   expect tab.has_text(css(".toast"), not_found)
   expect tab.texts(css("#yours p")) == ["0 of 432 settled"]
+}
+
+fn settle_by_hints(tab: BrowserTab) {
+  while not is_settled(tab) {
+    tab.press("h")
+    follow_hint(tab)
+  }
+}
+
+test "Another nest has the settled ring's flock and grade, and leaves the choice alone" {
+  set_time_limit(120s)
+  (letters, flock_size, grade) =
+    each(("rryryyyrbryybryrbrrbbrbybrrb", 4, "Fierce"), ("rrrbbbbrbbrr", 3, "Gentle"))
+  address = "/?ring={letters}&penguins={flock_size}"
+  tab = open_tab(address)
+  expect not tab.is_visible("Another nest")
+  settle_by_hints(tab)
+  tab.press_in("Another nest", "enter")
+  expect tab.texts(css("h2")) == ["A {grade} Nest"] and not is_settled(tab)
+  expect your_nests_in(tab)[0] == "{tab.address()[1..]} {flock_size} penguins · {grade} In dispute"
+  expect choice_in(tab) == ["2", "Gentle"]
+  tab.back()
+  expect tab.address() == address
+}
+
+test "if Another nest finds none, the page says so and the truce stays" {
+  set_time_limit(120s)
+  tab = open_tab("/?ring=rrrr&penguins=4")
+  settle_by_hints(tab)
+  list_every_gentle_ring_for_four(tab)
+  tab.click("Another nest")
+  expect tab.has_text(css(".toast"), not_found)
+  expect tab.address() == "/?ring=rrrr&penguins=4" and is_settled(tab)
 }

@@ -80,3 +80,12 @@ pub fn counts_in(tab: BrowserTab) -> List<Text> {
   tab.press("escape")
   counts
 }
+
+pub fn follow_hint(tab: BrowserTab) {
+  match tab.texts(css("#advice"))[0].cut_text("after marker ").1 {
+    some(words) => tab.press_in(css(".arc.hinted"), words[5..6].lower_ascii())
+    none => tab.press_in(css(".hinted-gap"), "enter")
+  }
+}
+
+pub fn is_settled(tab: BrowserTab) -> Bool { tab.count(css(".chick")) == 1 }

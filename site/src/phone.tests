@@ -1,7 +1,7 @@
 // The whole game has to be in sight on a phone, either way up.
 import random
 import test_tabs { BoundingBox, BrowserTab, css, open_blank_tab }
-import ./gestures { arc_tag, gaps, knob, owners }
+import ./gestures { arc_tag, follow_hint, gaps, is_settled, knob, owners }
 import ./rules/nests
 import ./rules/ring { Color, Penguin, max_pebbles }
 
@@ -36,9 +36,13 @@ fn expect_apart(tab: BrowserTab, selector: Str, outer: BoundingBox) {
   }
 }
 
+fn window_of(screen: Screen) -> BoundingBox {
+  BoundingBox { x: 0.0, y: 0.0, width: F64(screen.width), height: F64(screen.height) }
+}
+
 // Expects all of the game to be on the screen, with nothing over anything else.
 fn expect_fits(tab: BrowserTab, screen: Screen, flock_size: Int) {
-  window = BoundingBox { x: 0.0, y: 0.0, width: F64(screen.width), height: F64(screen.height) }
+  window = window_of(screen)
   expect is_inside(tab.bounding_box(css(".page")), window)
   expect tab.bounding_boxes(css("nav button, .buttons > *")).size == 8
   expect_apart(tab, "h1, h2, #goal, nav button, #board, .claimant, #advice, .buttons > *", window)
@@ -63,15 +67,6 @@ fn drag_arc(tab: BrowserTab, arc: Int, penguin: Penguin) {
   tab.finger_move(css("#penguin-{penguin.name}"), 40.0, 40.0)
   tab.finger_up()
 }
-
-fn follow_hint(tab: BrowserTab) {
-  match tab.texts(css("#advice"))[0].cut_text("after marker ").1 {
-    some(words) => tab.press_in(css(".arc.hinted"), words[5..6].lower_ascii())
-    none => tab.press_in(css(".hinted-gap"), "enter")
-  }
-}
-
-fn is_settled(tab: BrowserTab) -> Bool { tab.count(css(".chick")) == 1 }
 
 test "sideways, an arc can be dragged to each penguin, and turning the phone keeps the game" {
   set_time_limit(120s)
@@ -198,4 +193,23 @@ test "on a smaller screen the ring gives way, so an arc still reaches every peng
   expect_fits(tab, screen, 4)
   for at, penguin in Penguin.all { drag_arc(tab, at + 1, penguin) }
   expect owners(tab) == "PMGT"
+}
+
+test "a truce with the star and Another nest is in sight, and so is Find a nest" {
+  set_time_limit(120s)
+  screen = each(upright, sideways)
+  tab = open_on(screen, "rrbbygk".repeat(4), 4)
+  board = expect_in_sight(tab, screen, 4)
+  for marker in reverse 1..=4 {
+    while gaps(tab)[marker - 1] != 7 * (marker - 1) { tab.press_in("Marker {marker}", "right") }
+  }
+
+  for at, penguin in Penguin.all { drag_arc(tab, at + 1, penguin) }
+  expect tab.texts(css("h2")) == ["A Tricky Nest"] and tab.is_visible("Another nest")
+  expect tab.texts(css("#advice"))[0].ends_with("1 green and 1 black. ★ No hints")
+  expect expect_in_sight(tab, screen, 4) == board
+
+  tab.tap("Nests")
+  expect_apart(tab, "#explore button", tab.bounding_box(css("dialog")))
+  expect is_inside(tab.bounding_box(css("dialog")), window_of(screen))
 }

@@ -1,7 +1,9 @@
 // When a hint costs the star, and when it's forgiven.
 import random
 import test_tabs { BrowserTab, css, open_tab }
-import ./gestures { gaps, give_arc, open_nest, owners, place_marker, standings_in, win_first_nest }
+import ./gestures {
+  gaps, give_arc, is_settled, open_nest, owners, place_marker, standings_in, win_first_nest,
+}
 
 with test_tabs
 
@@ -169,8 +171,6 @@ fn Model.has_hint_counting(self) -> Bool {
   truce = @log[hint..].find(:truce) else return true
   not @log[hint + truce..].has(:new_try)
 }
-
-fn is_settled(tab: BrowserTab) -> Bool { tab.count(css(".chick")) == 1 }
 
 fn is_at_start(tab: BrowserTab) -> Bool { (gaps(tab), owners(tab)) == ([0, 3], "??") }
 

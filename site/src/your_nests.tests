@@ -49,8 +49,12 @@ test "a hint lists a ring, which earns its star only in a new try, and then keep
   tab.click("Start over")
   tab.click("Hint")
   settle(tab)
-  tab.reload()
   expect your_nests_in(tab) == [entry(small, "★ No hints")]
+
+  tab.click("Another nest")
+  tab.reload()
+  expect your_nests_in(tab) == [entry(tab.address()[1..]), entry(small, "★ No hints")]
+  expect counts_in(tab) == ["0 of 12 nests settled", "1 of 2 settled"]
 }
 
 test "a ring that repeats one of the twelve has a star of its own" {

@@ -34,6 +34,10 @@ pub fn open_new_nest(wish: Wish) -> Bool {
   true
 }
 
+pub fn open_another(like: Puzzle) {
+  _ = open_new_nest(Wish { flock_size: like.ring.flock_size, grade: like.grade })
+}
+
 // This nearly always takes a moment, and never waits, so nothing can be played while it looks.
 fn search(wish: Wish) -> Puzzle? {
   deadline = Clock.monotonic() + time_limit

@@ -5,10 +5,10 @@ import ../rules/round { Step }
 import ../rules/squawk { list_colors }
 import ../rules/star { Standing }
 import ../state/address
+import ../state/explore
 import ../state/game
 import ../state/hand
 import ../state/hints
-import ./menu
 
 live division = game.round.division
 
@@ -32,7 +32,9 @@ pub view Controls() {
           "Next nest"<Icon name={icons.arrow_right}/>
         </a>
       } else {
-        <button class="primary" on.click={menu.open_builder()}>"Build a nest"</button>
+        <button class="primary" on.click={explore.open_another(game.round.puzzle)}>
+          "Another nest"
+        </button>
       }
     </div>
   </div>

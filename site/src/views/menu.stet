@@ -9,14 +9,12 @@ type Dialog = picker | builder | help
 
 var opened: Dialog? = none
 
-pub fn open_builder() { @opened = :builder }
-
 pub view Menu() {
   <nav>
     <button aria-label="Nests" on.click={@opened = :picker}>
       <Icon name={icons.egg}/><span>"Nests"</span>
     </button>
-    <button aria-label="Build" on.click={open_builder()}>
+    <button aria-label="Build" on.click={@opened = :builder}>
       <Icon name={icons.shovel}/><span>"Build"</span>
     </button>
     <button class="icon" aria-label="Sound" aria-pressed={sound.is_on} on.click={sound.toggle()}>

@@ -93,8 +93,7 @@ test "a truce on a homemade ring settles none of the colony's nests" {
   tab = open_tab("/?ring=bbbbbbrrrr&penguins=2")
   win_first_nest(tab)
   expect standings_in(tab) == List.filled(12, Text("In dispute"))
-  tab.click("Build a nest")
-  expect tab.texts(css("dialog h3")) == ["Build a nest"]
+  expect tab.is_visible("Another nest")
 }
 
 test "once every nest is settled, the page opens at the first" {
