@@ -1,6 +1,7 @@
 // The list of the rings outside the twelve.
 import test_tabs { BrowserTab, css, open_tab, wait }
 import ./gestures { counts_in, gaps, open_nest, owners, place_marker, standings_in, your_nests_in }
+import ./scarce { list_every_gentle_ring_for_four }
 
 with test_tabs
 
@@ -182,4 +183,19 @@ test "damage to what's saved loses no ring and no star, and lists nothing that c
   tab.reload()
   wait(1s)
   expect your_nests_in(tab) == [entry(small, "★ No hints")]
+}
+
+test "the last of hundreds of rings is drawn once it's in sight, and opens" {
+  set_time_limit(120s)
+  tab = open_tab("/{small}")
+  list_every_gentle_ring_for_four(tab)
+  tab.press("h")
+  tab.click("Nests")
+  expect tab.texts(css("#yours p")) == ["0 of 433 settled"]
+
+  tab.focus(css("#yours a:last-child"))
+  wait(100ms)
+  expect tab.bounding_boxes(css("#yours a:last-child .pebble")).count(box => box.width > 0.0) == 12
+  tab.press("enter")
+  expect tab.texts(css("h2")) == ["A Gentle Nest"] and tab.count(css(".claimant")) == 4
 }

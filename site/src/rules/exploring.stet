@@ -16,7 +16,7 @@ Wish is Json
 const min_pebbles = 12
 const min_colors = 2
 
-// A desktop gets through this many shuffles well within the time that the page allows.
+// The page gives up after this many shuffles, or sooner if its time runs out.
 pub const max_tries = 2000
 
 // Tries this many shuffles. `listed` has the rings in Your nests.

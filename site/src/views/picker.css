@@ -14,10 +14,12 @@ a {
 
 a:hover { background: var(--snow-shade) }
 a[aria-current] { border-color: var(--primary-text) }
-svg { width: 104px }
 .standing-helped { color: light-dark(#217a3c, #8fe0a5); font-weight: 700 }
 .standing-unaided { color: light-dark(#a35a00, #ffd15c); font-weight: 700 }
 
 h4 { margin: 16px 0 0; font-size: 1.1rem }
 p { margin: 4px 0 12px }
 #explore h4 { margin: 0 0 6px }
+
+/* Hundreds of pictures would take over a second to lay out, so those that are out of sight wait. */
+.picture { width: 104px; height: 104px; content-visibility: auto }

@@ -86,7 +86,7 @@ view YourNests(on.choose) {
 
 view Choice(ring: Ring, grade: Grade?, standing: Standing, title: Str? = none, ...a) {
   <a href={address.link_to(ring)} aria-current={if ring == game.round.puzzle.ring { "page" }} ...>
-    <svg viewBox="-320 -320 640 640" aria-hidden="true">
+    <svg class="picture" viewBox="-320 -320 640 640" aria-hidden="true">
       <Rim pebbles={ring.pebbles}/>
       <g transform="scale(1.6)"><Egg is_hatched={standing != :disputed}/></g>
     </svg>
