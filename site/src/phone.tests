@@ -195,16 +195,20 @@ test "on a smaller screen the ring gives way, so an arc still reaches every peng
   expect owners(tab) == "PMGT"
 }
 
-test "a truce with the star and Another nest is in sight, and so is Find a nest" {
-  set_time_limit(120s)
-  screen = each(upright, sideways)
-  tab = open_on(screen, "rrbbygk".repeat(4), 4)
-  board = expect_in_sight(tab, screen, 4)
+fn settle_in_quarters(tab: BrowserTab) {
   for marker in reverse 1..=4 {
     while gaps(tab)[marker - 1] != 7 * (marker - 1) { tab.press_in("Marker {marker}", "right") }
   }
 
   for at, penguin in Penguin.all { drag_arc(tab, at + 1, penguin) }
+}
+
+test "a truce with the star and Another nest is in sight, and so is Find a nest" {
+  set_time_limit(120s)
+  screen = each(upright, sideways)
+  tab = open_on(screen, "rrbbygk".repeat(4), 4)
+  board = expect_in_sight(tab, screen, 4)
+  settle_in_quarters(tab)
   expect tab.texts(css("h2")) == ["A Tricky Nest"] and tab.is_visible("Another nest")
   expect tab.texts(css("#advice"))[0].ends_with("1 green and 1 black. ★ No hints")
   expect expect_in_sight(tab, screen, 4) == board
@@ -212,4 +216,15 @@ test "a truce with the star and Another nest is in sight, and so is Find a nest"
   tab.tap("Nests")
   expect_apart(tab, "#explore button", tab.bounding_box(css("dialog")))
   expect is_inside(tab.bounding_box(css("dialog")), window_of(screen))
+}
+
+test "the longest advice, with its star, fits phones of other sizes too" {
+  set_time_limit(120s)
+  tab = open_on(upright, "rrbbygk".repeat(4), 4)
+  settle_in_quarters(tab)
+  sizes = [(360, 640), (430, 932), (667, 375), (932, 430), (320, 568), (375, 553), (568, 320)]
+  for (width, height) in sizes {
+    tab.resize(width, height)
+    expect_fits(tab, Screen { width, height }, 4)
+  }
 }
