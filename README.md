@@ -34,15 +34,16 @@ It's written in Stet, whose pages are experimental. It has only been tried in Ch
 - **Explore,** at the top of Nests, finds a ring for the flock and grade that you choose, and the
   browser remembers that choice. The ring has at least 12 pebbles and 2 colors, and its markers
   don't start in a placing that works. It never repeats one of the twelve or of Your nests, for the
-  same flock, even turned, flipped or recolored. If none is found in time, the page says so, and
-  nothing changes.
+  same flock, even turned, flipped or recolored. If none is found in 1.5 seconds or 2,000 shuffles,
+  the page says so, and nothing changes. Gentle rings for four are the scarcest: it knows of 432.
 - At a truce on nest 12 or outside the twelve, **Another nest** finds one with that ring's flock and
   grade, and leaves the remembered choice alone.
 - **Your nests** lists your rings outside the twelve, and is the same in every tab. A find, a move or
   a hint lists its ring and puts it first. Undo and Redo are moves, and so is Start over on an
   unsettled ring. Opening a ring, or beginning it again, is not. No ring ever leaves the list, and
   the rules for hints and stars cover them all. Rings are separate if their letters or flocks
-  differ. Those that were left half played before there was a list come last.
+  differ. Those that were left half played before there was a list come last, in the order of their
+  letters, and show "…" for a grade until it has been worked out, on the first visit.
 - A hint counts against its own ring from the moment it's shown, in every tab, until that ring has
   been settled and then begun again. No reload, other nest, Undo, or Start over on an unsettled ring
   forgives it.
@@ -82,14 +83,19 @@ way to place the markers and give out the arcs.
 | The hints lead to a truce | Following one after another takes at most two for each cut. | hint.stet |
 | A hint is forgiven only by a new try | A hint counts at once, and against any try that's played while it does. Whatever follows, it's forgiven only by a truce and then Start over or opening the ring, and straight after a truce either of those does forgive it. Nothing but a hint makes one count. That the page reports each of these events, saves the answer and awards the star by it is only tested. | star.stet |
 | The builder keeps a ring shareable | More and Fewer change one share by one, and are refused only if the ring would be overfull or empty, or there's none to take. The other colors stay in order. A swap or a shuffle keeps the pebbles. A new flock keeps the shares, unless they don't fit, and never loses a color. | building.stet |
-| The rules never panic | Nor do they overflow, so long as they're given a marker, an arc or a gap that exists. | `must not panic`, in each file but nests.stet |
+| A grade is exact | A puzzle's grade is the one that comes of counting every set of gaps that any fair division cuts, each once, against all the ways to choose that many gaps. | grade.stet, puzzle.stet |
+| A found ring is what was asked for, and new | It has the flock and the grade, at least 12 pebbles and 2 colors, and markers that don't start in a placing that works. It isn't one of the twelve, or of the listed rings that the search is given, however turned, flipped and recolored. Those rules are checked on every shuffle, and it's the check that's proved. That a ring is ever found is only tested. | exploring.stet, repeat.stet |
+| The list loses no ring and no star | Each ring that has a note is listed once, with the best standing in its notes, and the latest is first. So nothing is lost while each note is kept, or replaced by one with the same ring and standing. That the page writes and keeps its notes that way is only tested. | listing.stet |
+| The rules never panic | Nor do they overflow, so long as they're given a marker, an arc or a gap that exists. | `must not panic`, which covers each file |
 
 The proofs stop at the edge of rules/. Nothing in state/, views/ or art/ is proved, and that the
 page only names a marker, an arc or a gap that exists is checked on every call. The twelve nests are
-read as the page is built, so a bad one stops the build. Solving and hinting are proved to end, but
+read and graded as the page is built, so a bad one stops the build. Solving and hinting are proved to end, but
 not to be quick. The ring with the most solutions that a search has turned up, nearly 58,000, is
 `ryyybbyrbrybbrybryryrbyyryyb` for four penguins. In Chromium on a desktop it took about a second to
-open, and under 0.2 seconds for a hint.
+open, and under 0.2 seconds for a hint. Measured there by hand, a find took under 0.2 seconds in 30
+tries of each choice, giving up took 1.7, and Nests opened in half a second with 200 rings of the
+largest size. No test checks those times, since a test's clock stands still.
 
 These are only tested:
 
@@ -97,6 +103,13 @@ These are only tested:
   the keyboard, in five colors, are compared with a model after each action, undo and redo too.
 - That a truce earns the star just if its try had no hint. Random games in two tabs, with reloads,
   Undo and Start over, are compared with a model.
+- That Your nests has the right rings, order and standings in every tab. Random play and finds in two
+  tabs are compared with a model. So that tabs can't overwrite each other, each ring is saved under
+  keys of its own. The twelve's standings share one key, so two truces there within a few
+  milliseconds could still lose one. A browser that's killed can lose its last minute of saves.
+- That each place shows the puzzle's own grade. Your nests shows the one that was saved with the ring.
+- That each of the nine choices gives 30 rings, that they vary, and that no new ring is mistaken for
+  a repeat.
 - That the game fits a phone. The most crowded rings and some random ones are played to a truce at
   both sizes, and measured at each step, in the fonts that Chromium has. The size of the words on
   the ring is tested, but that of the others was only measured by hand. No real phone has been tried.
@@ -119,11 +132,13 @@ Nothing checks how the noises sound.
 | In site/src | |
 |-|-|
 | rules/ | Plain types and functions, with their claims |
-| rules/proofs/ | The longer proofs about the search, the allowance and the hints |
-| state/ | The round, the piece that's held, the address, hints, what's saved, keys and sound |
+| rules/proofs/ | The longer proofs about the search, the allowance, the hints and the grades |
+| state/ | The round, the piece that's held, the address, hints, what's saved, exploring, keys and sound |
 | views/ | The board, the penguins, the controls and the dialogs, with their page tests |
 | art/ | SVG drawings, which have no state |
 
 It uses Stet's look, icons, dialog, toasts, shortcuts, extra/undo, and the dragging from
 extra/sortable. It leaves out sortable's lists, since arcs stay where they are on the ring, and
-tooltips, since the bar under the nest says what to do and works for a finger too.
+tooltips, since the bar under the nest says what to do and works for a finger too. Your nests
+leaves out `storage.records`, whose saves wait for the disk and can't be read afresh before a find,
+and a loop's `row_height`, which doesn't work in a grid.
