@@ -30,6 +30,5 @@ proof fn same_markers_same_placing(division: Division, solution: Division, placi
   claim placing_of(solution) == placing
 
   pigeonhole(division.markers, it => it, solution.markers)
-  prove has_cuts(solution, placing)
   same_members_sorted(placing_of(solution), placing, (a, b) => a < b)
 }
