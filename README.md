@@ -11,6 +11,13 @@ same number of each color. (Mathematicians call it necklace splitting.)
 
 It's written in Stet, whose pages are experimental. It has only been tried in Chromium.
 
+## A question for the owner
+
+What should Hint say when no fair division keeps all the pins? Hints are to leave pins alone, but a
+hint must also belong to a solution, and the hints must lead to a truce. So in just that case it
+says "Hint: no truce keeps all your pins. Unpin marker 2." The player takes the pin out, or doesn't.
+That costs the star, like any hint.
+
 ## Playing
 
 - **Slide the markers** round the ring, and **drag each arc to a penguin**, who squawks about what
@@ -22,8 +29,18 @@ It's written in Stet, whose pages are experimental. It has only been tried in Ch
   over the only other marker has slid, and both arcs keep their owners.
 - In place of a drag, tap a piece and then its destination. With a keyboard, the arrows move a
   marker, and a penguin's initial gives it an arc.
-- **Hint** shows one marker to move or, once the cuts will work, one arc to hand over. It
-  heads for the solution that keeps the most of your cuts.
+- **Pin** a marker that you're sure of: tap it and press Pin, or press P while it has the focus.
+  Unpin works the same way. Any markers can be pinned, in any gaps. A pinned marker has a square
+  head, and stays in its gap until its pin comes out. Others hop over it as usual, and pinning or
+  unpinning changes no cut and no arc's owner.
+- While a pinned marker is held, no gaps are offered and the advice says that it's pinned, even
+  over a hint or a truce. Those come back when it's let go.
+- Pinning and unpinning are moves, for Undo, Redo and Your nests, and cost no star. On a settled
+  ring they aren't another truce, so they forgive no hint. Start over takes all the pins out, a new
+  try has none, and a link carries none.
+- **Hint** shows one marker to move or, once the cuts will work, one arc to hand over. It heads for
+  the solution that keeps the most of your pins, and then of your cuts. It never moves a pinned
+  marker. If no solution keeps all the pins, it first names one to take out, and as few as will do.
 - **Nests** has twelve rings, and a try with no hint earns a star, which is then kept. The browser
   remembers those, and whether the sound is on. On any ring, the truce's advice ends with
   "★ No hints" just if that try had none.
@@ -52,8 +69,8 @@ It's written in Stet, whose pages are experimental. It has only been tried in Ch
   a truce goes on with the same try, so its hint still counts, after a reload too.
 - A tab that has shown a hint, or been played while one counted, keeps that hint for the rest of its
   try, even if another tab begins the ring again. A truce never forgives a hint that came after it.
-- A half-played ring comes back as it was left, but with nothing to undo. If two tabs play the same
-  ring, the last move is the one that's kept.
+- A half-played ring comes back as it was left, with its pins, but with nothing to undo. If two tabs
+  play the same ring, the last move is the one that's kept.
 - **Build** makes your own, with up to 30 pebbles, 5 colors and 4 penguins. The page's address then
   names the ring, so you can send it to a friend. A ring that takes over 8 cuts is refused. The
   browser keeps the one ring that you're building. Changing the flock shuffles it, and any change can
