@@ -63,6 +63,7 @@ fn act(tab: BrowserTab, edit game: Game, edit rng: random.Rng) {
           expect tab.has_text(css("#advice"), words)
           give(tab, edit game, arc, owner)
         }
+        some(:pin(_) | :unpin(_)) => panic("nothing is pinned")
         none => expect tab.count(css(".hinted")) == 0
       }
     }

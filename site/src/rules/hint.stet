@@ -23,6 +23,7 @@ spec fn belongs_to(solution: Division, step: Step, division: Division) -> Bool {
       and solution.markers.any(it => it.gap == division.markers[arc].gap and it.owner == owner)
       and has_cuts_of(division, solution)
       and has_cuts_of(solution, division)
+    :pin(_) | :unpin(_) => false
   }
 }
 

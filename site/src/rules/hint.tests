@@ -47,6 +47,7 @@ test "from any muddle, the hints reach a truce, moving each marker and giving ea
     match hint.step {
       :move(marker, _) => expect moved.add(marker)
       :give(arc, _) => expect given.add(arc)
+      :pin(_) | :unpin(_) => panic("nothing is pinned")
     }
 
     round = round.after(hint.step)

@@ -5,17 +5,27 @@ import ./division { Division, Marker }
 import ./puzzle { Puzzle }
 import ./ring { Penguin }
 
-pub type Step = move(marker: Size, gap: Size) | give(arc: Size, owner: Penguin?)
+pub type Step =
+  | move(marker: Size, gap: Size)
+  | give(arc: Size, owner: Penguin?)
+  | pin(marker: Size)
+  | unpin(marker: Size)
 
-pub type Round { pub readonly puzzle: Frozen<Puzzle>, pub readonly division: Division }
+pub type Round {
+  pub readonly puzzle: Frozen<Puzzle>,
+  pub readonly division: Division,
+  pub readonly pins: Set<Size> = Set(),  // The gaps whose markers are pinned.
+}
   // Whatever the player does, the pebbles stay in order, and there's a marker for each cut allowed.
   claim @division.ring == @puzzle.ring
   claim @division.markers.size == @puzzle.allowance
+  // No pin is ever left behind in an empty gap.
+  claim every gap in @pins { @division.is_cut_at(gap) }
 
 // The markers start out unevenly spread, since an even spread is often the answer.
 pub fn Round.new(take puzzle: Puzzle) -> Round {
-  // Every puzzle can be started, and all its arcs are then in the nest.
-  claim result.puzzle == Frozen.of(puzzle)
+  // Every puzzle can be started, and all its arcs are then in the nest, with nothing pinned.
+  claim result.puzzle == Frozen.of(puzzle) and result.pins.is_empty()
   claim every marker in result.division.markers { marker.owner is none }
 
   count = puzzle.allowance
@@ -46,11 +56,18 @@ pub fn Round.with_markers(self, markers: [Marker]) -> Round? {
   Round { puzzle: @puzzle, division: try Division.from_markers(@puzzle.ring, markers) }
 }
 
+pub fn Round.is_pinned(self, marker: Size) -> Bool {
+  require marker < @division.markers.size
+
+  @pins.has(@division.markers[marker].gap)
+}
+
 // Whether a step names a marker or an arc, and a gap, that this round has.
 pub fn Round.allows(self, step: Step) -> Bool {
   match step {
     :move(marker, gap) => marker < @puzzle.allowance and gap < @puzzle.ring.pebbles.size
     :give(arc, _) => arc < @puzzle.allowance
+    :pin(marker) | :unpin(marker) => marker < @puzzle.allowance
   }
 }
 
@@ -59,13 +76,32 @@ pub fn Round.after(self, step: Step) -> Round {
   claim result.puzzle == @puzzle
 
   // What's proved of moving a marker and of giving an arc holds for every step that's played.
-  claim if step is :move(marker, gap) { result.division == @division.moved(marker, gap) }
-  claim if step is :give(arc, owner) { result.division == @division.given(arc, owner) }
-
-  division = match step {
-    :move(marker, gap) => @division.moved(marker, gap)
-    :give(arc, owner) => @division.given(arc, owner)
+  claim if step is :move(marker, gap) {
+    result.division == if @is_pinned(marker) { @division } else { @division.moved(marker, gap) }
   }
 
-  Round { puzzle: @puzzle, division }
+  claim if step is :give(arc, owner) { result.division == @division.given(arc, owner) }
+
+  // A pinned marker stays in its gap, whatever is played, and only its own step takes its pin out.
+  claim every marker, it in @division.markers {
+    if @is_pinned(marker) { result.division.markers[marker].gap == it.gap }
+  }
+
+  claim every marker in 0..@puzzle.allowance {
+    result.is_pinned(marker)
+      == (step == :pin(marker) or (@is_pinned(marker) and step != :unpin(marker)))
+  }
+
+  // Pinning or unpinning changes no cut and no arc's owner.
+  claim if step is :pin(_) | :unpin(_) { result.division == @division }
+
+  var division = @division, pins = @pins
+  match step {
+    :move(marker, gap) => if not @is_pinned(marker) { division = @division.moved(marker, gap) }
+    :give(arc, owner) => division = @division.given(arc, owner)
+    :pin(marker) => pins.add(@division.markers[marker].gap)
+    :unpin(marker) => pins.swap_remove(@division.markers[marker].gap)
+  }
+
+  Round { puzzle: @puzzle, division, pins }
 }

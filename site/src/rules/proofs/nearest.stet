@@ -84,6 +84,7 @@ proof fn step_comes_nearer(round: Round, step: Step, solution: Division) {
       prove not solution.markers.has(before.markers[arc])
         and solution.markers.has(after.markers[arc])
     }
+    :pin(_) | :unpin(_) => {}
   }
 }
 
