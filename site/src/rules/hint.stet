@@ -11,7 +11,8 @@ part proofs/nearest
 pub data Hint { step: Step, solution: Division }
 
 // A marker goes from a gap that the solution doesn't cut to a free one that it does. An arc is only
-// handed over once the cuts are the solution's, and goes to the penguin who has it there.
+// handed over once the cuts are the solution's, and goes to the penguin who has it there. A pin
+// only comes out of a gap that the solution doesn't cut.
 spec fn belongs_to(solution: Division, step: Step, division: Division) -> Bool {
   match step {
     :move(marker, gap) => marker < division.markers.size
@@ -23,12 +24,23 @@ spec fn belongs_to(solution: Division, step: Step, division: Division) -> Bool {
       and solution.markers.any(it => it.gap == division.markers[arc].gap and it.owner == owner)
       and has_cuts_of(division, solution)
       and has_cuts_of(solution, division)
-    :pin(_) | :unpin(_) => false
+    :pin(_) => false
+    :unpin(marker) =>
+      marker < division.markers.size and not solution.is_cut_at(division.markers[marker].gap)
   }
 }
 
 spec fn has_cuts_of(a: Division, b: Division) -> Bool {
   every marker in b.markers { a.is_cut_at(marker.gap) }
+}
+
+// How many of the player's pins are in gaps that a solution doesn't cut.
+spec fn pins_lost(solution: Division, round: Round) -> Int {
+  round.pins.count(gap => not solution.is_cut_at(gap))
+}
+
+spec fn keeps_pins(solution: Division, round: Round) -> Bool {
+  every gap in round.pins { solution.is_cut_at(gap) }
 }
 
 // How many of the player's cuts a solution has too.
@@ -41,18 +53,29 @@ spec fn gifts_kept(solution: Division, division: Division) -> Int {
   division.markers.count(marker => solution.markers.has(marker))
 }
 
-spec fn is_as_near(a: Division, b: Division, division: Division) -> Bool {
+spec fn keeps_as_much(a: Division, b: Division, division: Division) -> Bool {
   cuts_kept(a, division) > cuts_kept(b, division)
     or (cuts_kept(a, division) == cuts_kept(b, division)
       and gifts_kept(a, division) >= gifts_kept(b, division))
 }
 
-// These two are about all the solutions that there are, and not just those that the search found.
+spec fn is_as_near(a: Division, b: Division, round: Round) -> Bool {
+  pins_lost(a, round) < pins_lost(b, round)
+    or (pins_lost(a, round) == pins_lost(b, round) and keeps_as_much(a, b, round.division))
+}
+
+// These three are about all the solutions that there are, and not just those that the search found.
 spec fn is_nearest(solution: Division, round: Round) -> Bool {
   every other: Division {
     if is_solution(other, round.puzzle.ring, round.puzzle.allowance) {
-      is_as_near(solution, other, round.division)
+      is_as_near(solution, other, round)
     }
+  }
+}
+
+spec fn pins_will_work(round: Round) -> Bool {
+  any other: Division {
+    is_solution(other, round.puzzle.ring, round.puzzle.allowance) and keeps_pins(other, round)
   }
 }
 
@@ -73,9 +96,11 @@ spec fn is_winning_slide(division: Division, marker: Size, gap: Size) -> Bool {
     }
 }
 
-spec fn has_winning_slide(division: Division) -> Bool {
+spec fn has_winning_slide(round: Round) -> Bool {
   any marker: Size {
-    any gap: Size { is_winning_slide(division, marker, gap) }
+    any gap: Size {
+      is_winning_slide(round.division, marker, gap) and not round.is_pinned(marker)
+    }
   }
 }
 
@@ -88,20 +113,30 @@ pub fn hint_for(round: Round) -> Hint? {
       and round.allows(hint.step)
   }
 
-  // No solution keeps more of the player's cuts, or as many cuts and more of the gifts.
+  // A hint never moves a pinned marker. If any solution keeps all the pins, so does the hint's, and
+  // following the hint leaves them in. Only if none does is the player told to take one out.
+  claim if result?.step is some(:move(marker, _)) { not round.is_pinned(marker) }
+  claim if result is some(hint) {
+    if pins_will_work(round) {
+      keeps_pins(hint.solution, round) and round.after(hint.step).pins == round.pins
+    } else {
+      hint.step is :unpin(marker) and round.is_pinned(marker)
+    }
+  }
+
+  // No solution keeps more of the player's pins, or as many and more of the cuts, or as many of
+  // both and more of the gifts.
   claim if result is some(hint) { is_nearest(hint.solution, round) }
 
   claim if result is some(hint) and hint.step is :move(marker, gap) {
     is_best_move(hint.solution, round.division, marker, gap)
   }
 
-  // A player whose cuts already work is never told to move a marker.
-  claim if cuts_will_work(round) { result?.step is not some(:move(_, _)) }
+  // A player whose cuts already work is never told to move a marker, or to unpin one.
+  claim if cuts_will_work(round) { result?.step is not some(:move(_, _) | :unpin(_)) }
 
   // Otherwise, a player who is one slide from a truce gets a hint that makes one.
-  claim if result is some(hint)
-      and has_winning_slide(round.division)
-      and not cuts_will_work(round) {
+  claim if result is some(hint) and has_winning_slide(round) and not cuts_will_work(round) {
     is_fair(round.after(hint.step).division)
   }
 
@@ -111,7 +146,9 @@ pub fn hint_for(round: Round) -> Hint? {
   solution = nearest_solution(round)
   proof marker_order_is_irrelevant(division, solution)
   proof nearest_found_is_nearest(round, solution)
-  step = next_move(division, solution) else try next_gift(division, solution)
+  step = next_unpin(round, solution)
+    else next_move(division, solution)
+    else try next_gift(division, solution)
   proof winning_slide_is_hinted(round, solution, step)
   Hint { step, solution }
 }
@@ -128,11 +165,10 @@ spec fn is_one_move_from(solution: Division, division: Division) -> Bool {
 
 spec fn is_best_found(solution: Division, round: Round) -> Bool {
   round.puzzle.solutions.has(solution) and every found in round.puzzle.solutions {
-    is_as_near(solution, found, round.division)
-      and if is_as_near(found, solution, round.division)
-          and is_one_move_from(found, round.division) {
-            is_one_move_from(solution, round.division)
-          }
+    is_as_near(solution, found, round)
+      and if is_as_near(found, solution, round) and is_one_move_from(found, round.division) {
+        is_one_move_from(solution, round.division)
+      }
   }
 }
 
@@ -140,10 +176,18 @@ spec fn is_best_found(solution: Division, round: Round) -> Bool {
 fn nearest_solution(round: Round) -> Division {
   claim is_best_found(result, round)
 
-  division = round.division
-  best = round.puzzle.solutions.map(it => likeness(division, it)).max() else never
-  nearest = round.puzzle.solutions.filter(it => likeness(division, it) == best)
-  nearest.max_by(it => merit_of_next_move(division, it)) else never
+  best = round.puzzle.solutions.map(it => nearness(round, it)).max() else never
+  nearest = round.puzzle.solutions.filter(it => nearness(round, it) == best)
+  nearest.max_by(it => merit_of_next_move(round.division, it)) else never
+}
+
+// The player is sure of the pins, so they count for more than all the rest.
+fn nearness(round: Round, solution: Division) -> (Int, Int, Int) {
+  claim result.0 == -pins_lost(solution, round)
+  claim (result.1, result.2) == likeness(round.division, solution)
+
+  (cuts, gifts) = likeness(round.division, solution)
+  (-round.pins.count(gap => not solution.is_cut_at(gap)), cuts, gifts)
 }
 
 // Cuts in the right places count for most, and then arcs that are with the right penguins.
@@ -153,6 +197,19 @@ fn likeness(division: Division, solution: Division) -> (Int, Int) {
   cuts = division.markers.count(marker => solution.is_cut_at(marker.gap))
   gifts = division.markers.count(marker => solution.markers.has(marker))
   (cuts, gifts)
+}
+
+// Frees a pinned marker that's out of place.
+fn next_unpin(round: Round, solution: Division) -> Step? {
+  claim (result is none) == keeps_pins(solution, round)
+  claim if result is some(step) {
+    belongs_to(solution, step, round.division)
+      and step is :unpin(marker)
+      and round.is_pinned(marker)
+  }
+
+  markers = round.division.markers
+  :unpin(try markers.find_where(it => round.pins.has(it.gap) and not solution.is_cut_at(it.gap)))
 }
 
 // No other move toward the solution would leave more arcs with the right penguins.
@@ -252,16 +309,21 @@ fn next_gift(division: Division, solution: Division) -> Step? {
 // How far apart two gaps are, the short way round a ring of this size.
 fn distance(a: Size, b: Size, size: Size) -> Int { min((a - b).abs(), size - (a - b).abs()) }
 
-// The most hints that it can still take: one for each marker to move, and one for each arc to give.
+// The most hints that it can still take: one for each pin to take out, one for each marker to move,
+// and one for each arc to give.
 spec fn hints_left(round: Round, solution: Division) -> Int {
   moves = round.puzzle.allowance - cuts_kept(solution, round.division)
-  moves + round.puzzle.allowance - if moves == 0 { gifts_kept(solution, round.division) } else { 0 }
+  gifts = round.puzzle.allowance - if moves == 0 { gifts_kept(solution, round.division) } else { 0 }
+  pins_lost(solution, round) + moves + gifts
 }
 
-// Following the hints never goes round in circles. It reaches a truce in at most two for each cut.
+// Following the hints never goes round in circles. It reaches a truce in at most two for each cut,
+// and one for each pin that has to come out.
 pub proof fn hints_lead_to_a_truce(round: Round) {
   claim if hint_for(round) is some(hint) {
-    1 <= hints_left(round, hint.solution) <= 2 * round.puzzle.allowance
+    1
+        <= hints_left(round, hint.solution)
+        <= 2 * round.puzzle.allowance + pins_lost(hint.solution, round)
       and if hint_for(round.after(hint.step)) is some(next) {
         hints_left(round.after(hint.step), next.solution) < hints_left(round, hint.solution)
       }

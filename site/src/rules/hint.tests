@@ -79,3 +79,54 @@ test "of two solutions that are equally near, a hint heads for the one with the 
   round = nest_at(3, [(1, :gus), (9, :pip), (6, :mabel)])
   expect hint_for(round)?.step == :move(0, 2)
 }
+
+test "a hint heads for a solution that keeps the pin, and moves another marker" {
+  // The markers start at gaps 0 and 4, and any two opposite gaps will do.
+  round = Round(puzzle_of("rbrbrbrbrbrb", 2))
+  expect hint_for(round.after(:pin(0)))?.step == :move(1, 6)
+  expect hint_for(round.after(:pin(1)))?.step == :move(0, 10)
+}
+
+test "a pin counts for more than the cuts that aren't pinned" {
+  // One solution cuts at gaps 0, 3, 6 and 9. The only one that has gap 2 cuts at 2, 4, 6 and 10.
+  round = nest_at(4, [(2, none), (3, none), (6, none), (9, none)])
+  expect hint_for(round)?.step == :move(0, 0)
+  expect hint_for(round.after(:pin(0)))?.step == :move(1, 4)
+}
+
+test "if no solution keeps all the pins, a hint names one that's in the way" {
+  round = two_runs().after(:move(0, 2)).after(:pin(0)).after(:pin(1))
+  expect hint_for(round)?.step == :unpin(1)
+  expect hint_for(round.after(:unpin(1)))?.step == :move(1, 6)
+}
+
+test "the hints reach a truce around any pins, and take out as few as will do" (
+  seed: u32,
+  flock_size: FlockSize,
+  muddle: List<(u8, u8, Penguin?, Bool)>,
+) {
+  ring = random_ring(seed, flock_size, 14)
+  var round = Round(Puzzle.solve(ring) else return)
+  cuts = round.puzzle.allowance
+  for (marker, gap, owner, is_pinned) in muddle {
+    round = round.after(:move(marker % cuts, gap % ring.pebbles.size))
+    round = round.after(:give(marker % cuts, owner))
+    if is_pinned { round = round.after(:pin(marker % cuts)) }
+  }
+
+  pins = round.pins.keys()
+  most_kept = round.puzzle.solutions.map(it => pins.count(gap => it.is_cut_at(gap))).max()
+  var steps = Set<(Str, Size)>()
+  while hint_for(round) is some(hint) {
+    match hint.step {
+      :move(marker, _) => expect not round.is_pinned(marker) and steps.add(("move", marker))
+      :give(arc, _) => expect steps.add(("give", arc))
+      :unpin(marker) => expect round.is_pinned(marker)
+      :pin(_) => panic("a hint put a pin in")
+    }
+
+    round = round.after(hint.step)
+  }
+
+  expect is_fair(round.division) and round.pins.size == most_kept
+}

@@ -64,6 +64,7 @@ fn describe(step: Step) -> Text {
     :move(marker, _) => "move marker {marker + 1} to the glowing gap"
     :give(arc, owner) =>
       "your cuts will work. Give the arc after marker {arc + 1} to {owner?.label else "nobody"}"
-    :pin(_) | :unpin(_) => panic("no hint is about a pin")
+    :unpin(marker) => "no truce keeps all your pins. Unpin marker {marker + 1}"
+    :pin(_) => panic("no hint puts a pin in")
   }
 }

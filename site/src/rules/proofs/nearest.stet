@@ -26,14 +26,14 @@ proof fn marker_order_is_irrelevant(a: Division, b: Division) {
 }
 
 proof fn nearest_found_is_nearest(round: Round, solution: Division) {
-  require every found in round.puzzle.solutions { is_as_near(solution, found, round.division) }
+  require every found in round.puzzle.solutions { is_as_near(solution, found, round) }
   claim is_nearest(solution, round)
   claim if cuts_will_work(round) { has_cuts_of(solution, round.division) }
 
   spec division = round.division
   prove every other: Division {
     if is_solution(other, round.puzzle.ring, round.puzzle.allowance) {
-      is_as_near(solution, other, division)
+      is_as_near(solution, other, round)
         and (has_cuts_of(solution, division) or not has_cuts_of(other, division))
     }
   } by {
@@ -94,7 +94,7 @@ proof fn winning_slide_is_hinted(round: Round, solution: Division, step: Step) {
   require is_best_found(solution, round), not is_fair(round.division)
   require round.allows(step), belongs_to(solution, step, round.division)
   require if step is :move(marker, gap) { is_best_move(solution, round.division, marker, gap) }
-  claim if has_winning_slide(round.division) and not cuts_will_work(round) {
+  claim if has_winning_slide(round) and not cuts_will_work(round) {
     is_fair(round.after(step).division)
   }
 
@@ -127,7 +127,7 @@ proof fn winning_slide_is_not_missed(round: Round, solution: Division, marker: S
     all_cuts_are_kept(solution, division)
     gifts_are_cuts(solution, division)
     gifts_are_cuts(found, division)
-    prove is_as_near(found, solution, division)
+    prove is_as_near(found, solution, round)
   }
 }
 
