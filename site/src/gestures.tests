@@ -10,6 +10,15 @@ pub fn gaps(tab: BrowserTab) -> List<Int> {
   })
 }
 
+// The numbers of the markers that are pinned, which have to look it and tell a screen reader so.
+pub fn pins(tab: BrowserTab) -> List<Text> {
+  numbers = tab.texts(css(".marker:has(.head) text"))
+  expect tab.texts(css(".marker[aria-valuetext$=', pinned'] text")) == numbers
+  numbers
+}
+
+pub fn advice_in(tab: BrowserTab) -> Text { tab.texts(css("#advice")).join("") }
+
 // Drags a marker to a point of the picture, whose origin is the ring's center, and keeps hold of
 // it.
 pub fn pull_marker(tab: BrowserTab, marker: Int, x: F64, y: F64) {

@@ -62,6 +62,11 @@ pub fn Round.is_pinned(self, marker: Size) -> Bool {
   @pins.has(@division.markers[marker].gap)
 }
 
+// Whether the markers, the arcs' owners and the pins are all the same.
+pub fn Round.has_board_of(self, other: Round) -> Bool {
+  @division == other.division and @pins == other.pins
+}
+
 // Whether a step names a marker or an arc, and a gap, that this round has.
 pub fn Round.allows(self, step: Step) -> Bool {
   match step {

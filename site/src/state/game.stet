@@ -20,7 +20,7 @@ var history = History<Round>.new()
 var wants_hint = false
 
 pub live is_won = is_fair(@round.division)
-pub live can_start_over = @round.division != Round(@round.puzzle).division
+pub live can_start_over = not @round.has_board_of(Round(@round.puzzle))
 pub live can_undo = @history.can_undo()
 pub live can_redo = @history.can_redo()
 
@@ -48,7 +48,11 @@ fn wanted_round() -> (Round, Bool) {
 pub fn play(step: Step) {
   penguin = speaker(@round, step)
   change_to(@round.after(step))
-  make_noise(penguin)
+  if step is :pin(_) | :unpin(_) { sound.clack() } else { make_noise(penguin) }
+}
+
+pub fn toggle_pin(marker: Size) {
+  play(if @round.is_pinned(marker) { :unpin(marker) } else { :pin(marker) })
 }
 
 // Once the ring is settled, this begins a new try. Until then it's a move like any other.
@@ -83,7 +87,7 @@ pub fn ask_for_hint() {
 }
 
 fn change_to(take next: Round) {
-  if next.division == @round.division { return hand.let_go() }
+  if next.has_board_of(@round) { return hand.let_go() }
 
   clear_the_table()
   @history.record(replace(edit @round, next))

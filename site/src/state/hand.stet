@@ -29,6 +29,8 @@ live drag = dragging.drag<Piece>(
 pub live is_dragging = @drag.is_lifted
 pub live pointer = @drag.pointer
 pub live held_arc: Size? = if @held is some(:arc(arc)) { arc } else { none }
+pub live held_marker: Size? = if @held is some(:marker(marker)) { marker } else { none }
+pub live is_on_pin = @held_marker is some(marker) and game.round.is_pinned(marker)
 
 // The page shows the outcome of a drag as it goes.
 pub live shown = match @pending {
@@ -73,6 +75,8 @@ fn follow() {
 }
 
 fn aim_marker(marker: Size) {
+  if @is_on_pin { return }
+
   board = page.rect("#board") else return
   from_center = Point {
     x: @pointer.x - board.x - board.width / 2.0,

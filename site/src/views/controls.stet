@@ -41,6 +41,8 @@ pub view Controls() {
 }
 
 fn advice() -> Text {
+  if hand.is_on_pin and hand.held_marker is some(marker) { return "Marker {marker + 1} is pinned." }
+
   if game.is_won {
     truce = "Truce! Everyone has {list_colors(color => @division.ring.share(color))}."
     return if hints.had_hint { truce } else { "{truce} {Standing.unaided.label}" }

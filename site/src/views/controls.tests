@@ -1,11 +1,9 @@
-import test_tabs { BrowserTab, css, open_tab }
-import ../gestures { gaps, give_arc, owners, place_marker, pull_marker }
+import test_tabs { css, open_tab }
+import ../gestures { advice_in, gaps, give_arc, owners, place_marker, pull_marker }
 
 with test_tabs
 
 // The first ring is six red pebbles and then four blue, so it has to be cut at gaps 3 and 8.
-
-fn advice_in(tab: BrowserTab) -> Text { tab.texts(css("#advice")).join("") }
 
 test "the egg hatches when the division is fair, and not when it's merely all handed out" {
   tab = open_tab("/")

@@ -12,6 +12,13 @@ text {
   dominant-baseline: central;
 }
 
+.pinned { cursor: pointer }
+.needle, .collar { fill: #17324a; stroke: #fff; stroke-width: 2.5; stroke-linejoin: round }
+.head { fill: #fff; stroke: #17324a; stroke-width: 5 }
+.pinned:hover .head, .held .head { fill: #d5effc; scale: 1.12 }
+.pinned:focus-visible .reach, .pinned.hinted .reach { r: 41px }
+.pinned text { fill: #17324a }
+
 /* This gives a finger more to hit than what's drawn. */
 .reach { fill: transparent }
 
@@ -35,7 +42,7 @@ text {
 @media (prefers-reduced-motion: no-preference) {
   .marker, text { transition: rotate 0.14s ease-out }
   .glow { animation: pulse 0.8s infinite alternate }
-  .knob, .dot { transition: scale 0.14s }
+  .knob, .head, .dot { transition: scale 0.14s }
 }
 
 @media (width <= 600px) or (height <= 500px) {

@@ -3,10 +3,13 @@ import ../rules/layout { Layout, polar, turn_between }
 import ../state/game
 import ../state/hand
 
-// An icicle that points into its gap, with a numbered knob to hold it by.
+// An icicle that points into its gap, with a numbered knob to hold it by. Once it's pinned, it's a
+// pushpin with a square head.
 pub view CutMarker(layout: Layout, marker: Size, gap: Size) {
   live is_held = hand.held == :marker(marker)
-  live target = if @is_held and hand.is_dragging { hand.angle } else { layout.gap_angle(gap) }
+  live is_pinned = game.round.pins.has(gap)
+  live is_moving = @is_held and hand.is_dragging and not @is_pinned
+  live target = if @is_moving { hand.angle } else { layout.gap_angle(gap) }
 
   // This may wind past 360, so that a marker glides across the top and not the long way round.
   var angle = layout.gap_angle(gap)
@@ -18,15 +21,25 @@ pub view CutMarker(layout: Layout, marker: Size, gap: Size) {
   }
 
   fn nudge(direction: Int) {
+    if @is_pinned { return }
+
     next = game.round.division.next_free_gap(marker, direction) else return
     game.play(:move(marker, next))
+  }
+
+  fn press_key(event: KeyEvent) {
+    if event.ctrl or event.meta or event.alt or event.key.upper_ascii() != "P" { return }
+
+    event.prevent_default()
+    if not event.repeat { game.toggle_pin(marker) }
   }
 
   <g
     id="marker-{marker + 1}"
     class="marker"
     class.held={@is_held}
-    class.hinted={game.hinted is some(:move(hinted, _)) and hinted == marker}
+    class.pinned={@is_pinned}
+    class.hinted={game.hinted is some(:move(hinted, _) | :unpin(hinted)) and hinted == marker}
     style.rotate="{@angle}deg"
     role="slider"
     tabindex="0"
@@ -34,9 +47,10 @@ pub view CutMarker(layout: Layout, marker: Size, gap: Size) {
     aria-valuemin="0"
     aria-valuemax={layout.pebble_count - 1}
     aria-valuenow={gap}
-    aria-valuetext="before pebble {gap + 1}"
+    aria-valuetext="before pebble {gap + 1}{if @is_pinned { ", pinned" } else { "" }}"
     on.pointerdown={hand.press(:marker(marker), event)}
     on.click={hand.tap(:marker(marker))}
+    on.keydown={press_key(event)}
     on.keydown.right.prevent={nudge(1)}
     on.keydown.up.prevent={nudge(1)}
     on.keydown.left.prevent={nudge(-1)}
@@ -44,8 +58,15 @@ pub view CutMarker(layout: Layout, marker: Size, gap: Size) {
   >
     <g transform="translate(0 {-layout.knob_radius()})">
       <circle class="reach" r="40"/>
-      <path class="icicle" d="M -14 14 L -5 44 L 0 {layout.band_width() + 46.0} L 5 44 L 14 14 Z"/>
-      <circle class="knob" r="25"/>
+      tip = layout.band_width() + 46.0
+      if @is_pinned {
+        <path class="needle" d="M -5 38 V {tip - 18.0} L 0 {tip} L 5 {tip - 18.0} V 38 Z"/>
+        <path class="collar" d="M -11 20 V 30 L -20 40 H 20 L 11 30 V 20 Z"/>
+        <rect class="head" x="-25" y="-24" width="50" height="48" rx="5"/>
+      } else {
+        <path class="icicle" d="M -14 14 L -5 44 L 0 {tip} L 5 44 L 14 14 Z"/>
+        <circle class="knob" r="25"/>
+      }
       <text style.rotate="{-@angle}deg">"{marker + 1}"</text>
     </g>
   </g>
@@ -53,7 +74,9 @@ pub view CutMarker(layout: Layout, marker: Size, gap: Size) {
 
 // While a marker is held, a dot shows each gap that it can go to.
 pub view FreeGaps(layout: Layout) {
-  some(:marker(marker)) = hand.held else return
+  marker = hand.held_marker else return
+
+  if hand.is_on_pin { return }
 
   for gap in game.round.division.free_gaps() {
     <g
@@ -75,6 +98,9 @@ pub view FreeGaps(layout: Layout) {
 // The glowing gap that a hint points to. Pressing it makes the move.
 pub view HintedGap(layout: Layout) {
   some(:move(marker, gap)) = game.hinted else return
+
+  if hand.is_on_pin { return }
+
   angle = layout.gap_angle(gap)
 
   <g
