@@ -1,7 +1,7 @@
 // The whole game has to be in sight on a phone, either way up.
 import random
 import test_tabs { BoundingBox, BrowserTab, css, open_blank_tab }
-import ./gestures { arc_tag, follow_hint, gaps, is_settled, knob, owners }
+import ./gestures { arc_tag, follow_hint, gaps, is_settled, knob, owners, pins }
 import ./rules/nests
 import ./rules/ring { Color, Penguin, max_pebbles }
 
@@ -11,6 +11,10 @@ data Screen { width: Int, height: Int }
 
 const upright = Screen { width: 375, height: 667 }
 const sideways = Screen { width: 844, height: 390 }
+
+const other_sizes: List<(Int, Int)> = [
+  (360, 640), (430, 932), (667, 375), (932, 430), (320, 568), (375, 553), (568, 320),
+]
 
 fn open_on(screen: Screen, letters: Str, flock_size: Int) -> BrowserTab {
   tab = open_blank_tab()
@@ -44,7 +48,10 @@ fn window_of(screen: Screen) -> BoundingBox {
 fn expect_fits(tab: BrowserTab, screen: Screen, flock_size: Int) {
   window = window_of(screen)
   expect is_inside(tab.bounding_box(css(".page")), window)
-  expect tab.bounding_boxes(css("nav button, .buttons > *")).size == 8
+
+  // Pin is a ninth button, while a marker is held.
+  buttons = tab.bounding_boxes(css("nav button, .buttons > *"))
+  expect buttons.size == 8 + tab.count(css(".marker.held"))
   expect_apart(tab, "h1, h2, #goal, nav button, #board, .claimant, #advice, .buttons > *", window)
   expect_apart(tab, "#advice, .buttons", tab.bounding_box(css(".controls")))
   expect not tab.overflows_horizontally(css("h2, #goal, .remark, .tally, #advice, .buttons > *"))
@@ -222,8 +229,40 @@ test "the longest advice, with its star, fits phones of other sizes too" {
   set_time_limit(120s)
   tab = open_on(upright, "rrbbygk".repeat(4), 4)
   settle_in_quarters(tab)
-  sizes = [(360, 640), (430, 932), (667, 375), (932, 430), (320, 568), (375, 553), (568, 320)]
-  for (width, height) in sizes {
+  for (width, height) in other_sizes {
+    tab.resize(width, height)
+    expect_fits(tab, Screen { width, height }, 4)
+  }
+}
+
+test "Pin and Unpin are in sight with the rest of the game, and the ring stays put" {
+  set_time_limit(120s)
+  screen = each(upright, sideways)
+  tab = open_on(screen, nests.all[11].ring.letters(), 4)
+  board = expect_in_sight(tab, screen, 4)
+  tab.tap(knob(3))
+  expect tab.is_visible("Pin") and expect_in_sight(tab, screen, 4) == board
+  tab.tap("Pin")
+  expect pins(tab) == ["3"] and expect_in_sight(tab, screen, 4) == board
+  tab.tap(knob(3))
+  expect tab.is_visible("Unpin") and expect_in_sight(tab, screen, 4) == board
+  expect tab.bounding_box(knob(3)).height > 13.0
+
+  before = gaps(tab)
+  tab.finger_down(knob(3), 3.0, 6.0)
+  tab.finger_move(css("#board"), 0.0, 290.0)
+  tab.finger_up()
+  expect gaps(tab) == before and pins(tab) == ["3"]
+}
+
+test "Pin and Unpin fit beside the longest advice and the widest buttons, on phones of any size" {
+  set_time_limit(120s)
+  tab = open_on(upright, "rrbbygk".repeat(4), 4)
+  settle_in_quarters(tab)
+  if each(false, true) { tab.press_in("Marker 1", "p") }
+  tab.tap(knob(1))
+  expect tab.count(css("#pin")) == 1 and tab.is_visible("Another nest")
+  for (width, height) in [(375, 667), (844, 390)] + other_sizes {
     tab.resize(width, height)
     expect_fits(tab, Screen { width, height }, 4)
   }

@@ -1,8 +1,45 @@
 // Pins markers, and plays around them.
 import test_tabs { css, open_tab, wait }
-import ./gestures { advice_in, gaps, knob, open_nest, owners, pins, place_marker, pull_marker }
+import ./gestures {
+  advice_in, arc_tag, gaps, knob, open_nest, owners, pins, place_marker, pull_marker,
+}
 
 with test_tabs
+
+test "a marker that's pinned from the bar is moved by no drag, arrow or tap until it's unpinned" {
+  tab = open_tab("/")
+  tab.click(knob(2))
+  expect not tab.is_visible("Unpin")
+  tab.click("Pin")
+  expect pins(tab) == ["2"] and tab.count(css(".held, .gap, #pin")) == 0
+  expect tab.is_focused("Marker 2")
+
+  pull_marker(tab, 2, -290.0, 0.0)
+  tab.pointer_up()
+  expect gaps(tab) == [0, 3]
+  for key in ["left", "right", "up", "down"] {
+    tab.press_in("Marker 2", key)
+    expect gaps(tab) == [0, 3]
+  }
+
+  tab.click(knob(2))
+  expect advice_in(tab) == "Marker 2 is pinned." and tab.count(css(".gap")) == 0
+  expect not tab.is_visible("Pin")
+  tab.click("Unpin")
+  expect pins(tab) == [] and tab.count(css(".held, .gap, #pin")) == 0
+  tab.press_in("Marker 2", "right")
+  expect gaps(tab) == [0, 4]
+}
+
+test "the bar offers Pin for a marker that's tapped, and not for an arc or during a drag" {
+  tab = open_tab("/")
+  tab.click(knob(1))
+  expect tab.is_visible("Pin")
+  tab.click(arc_tag(1))
+  expect not tab.is_visible("Pin")
+  pull_marker(tab, 1, 0.0, 290.0)
+  expect gaps(tab) == [5, 3] and not tab.is_visible("Pin")
+}
 
 test "P pins a marker but gives an arc to Pip, and a pin costs no star and goes with Start over" {
   tab = open_tab("/")

@@ -36,3 +36,12 @@
   .controls { flex-direction: row; gap: 8px; height: 2.375rem; padding: 1px 2px 1px 12px }
   #advice { text-align: start }
 }
+
+/* A narrow bar makes room for Pin by leaving out the other buttons' icons. */
+@media (width < 410px) or ((width < 700px) and (height <= 500px)) {
+  #pin ~ * > :global(svg) { display: none }
+}
+
+@media (width < 360px) or ((width <= 600px) and (height <= 500px)) {
+  #pin, #pin ~ * { padding-inline: 5px }
+}

@@ -16,6 +16,15 @@ pub view Controls() {
   <div class="controls" class.won={game.is_won}>
     <p id="advice" role="status">{advice()}</p>
     <div class="buttons" tabindex="-1">
+      if not hand.is_dragging and hand.held_marker is some(marker) {
+        <button id="pin" on.click={toggle_pin(marker)}>
+          if hand.is_on_pin {
+            <Icon name={icons.pin_off}/>"Unpin"
+          } else {
+            <Icon name={icons.pin}/>"Pin"
+          }
+        </button>
+      }
       <button class="ghost" disabled={not game.can_undo} on.click={game.undo()}>
         <Icon name={icons.undo_2}/><span>"Undo"</span>
       </button>
@@ -38,6 +47,12 @@ pub view Controls() {
       }
     </div>
   </div>
+}
+
+// The button goes away, so the marker takes the focus.
+fn toggle_pin(marker: Size) {
+  game.toggle_pin(marker)
+  Window.focus("marker-{marker + 1}")
 }
 
 fn advice() -> Text {
