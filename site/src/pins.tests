@@ -1,7 +1,7 @@
 // Pins markers, and plays around them.
 import test_tabs { css, open_tab, wait }
 import ./gestures {
-  advice_in, arc_tag, gaps, knob, open_nest, owners, pins, place_marker, pull_marker,
+  advice_in, arc_tag, gaps, knob, open_nest, owners, pins, place_marker, pull_marker, your_nests_in,
 }
 
 with test_tabs
@@ -146,4 +146,56 @@ test "a hint and its gap give way while a pinned marker is held" {
   tab.click(knob(2))
   expect advice_in(tab) == "Hint: move marker 1 to the glowing gap."
   expect tab.count(css(".hinted-gap")) == 1
+}
+
+test "Undo, Redo and a reload keep track of a pin, and Start over takes it out" {
+  tab = open_tab("/")
+  place_marker(tab, 1, 1)
+  tab.press_in("Marker 1", "p")
+  tab.click("Undo")
+  expect gaps(tab) == [1, 3] and pins(tab) == []
+  tab.click("Undo")
+  expect gaps(tab) == [0, 3]
+
+  for _ in 0..2 { tab.click("Redo") }
+  tab.reload()
+  expect gaps(tab) == [1, 3] and pins(tab) == ["1"]
+  tab.click("Start over")
+  expect gaps(tab) == [0, 3] and pins(tab) == []
+  tab.click("Undo")
+  expect gaps(tab) == [1, 3] and pins(tab) == ["1"]
+}
+
+test "a pin alone makes a ring half played and lists it, and is in no other ring or link" {
+  link = "?ring=rrbb&penguins=2"
+  tab = open_tab("/{link}")
+  expect tab.is_disabled("Start over")
+  tab.press_in("Marker 2", "p")
+  expect tab.is_enabled("Start over")
+  expect your_nests_in(tab) == ["{link} 2 penguins · Gentle In dispute"]
+  expect tab.address() == "/{link}" and pins(open_tab(tab.address(), browser: "friend")) == []
+
+  open_nest(tab, 1)
+  expect pins(tab) == []
+  tab.click("Nests")
+  tab.click(css("#yours a"))
+  expect gaps(tab) == [0, 1] and pins(tab) == ["2"]
+}
+
+test "a ring that was saved before there were pins opens as it was, with none" {
+  tab = open_tab("/")
+  attempt = `{"markers":[{"gap":2,"owner":"pip"},{"gap":5}],"had_hint":false}`
+  tab.store(:local, "pebble-truce-unfinished", "\{\"bbbyrrybryrrry/2\":{attempt}\}")
+  tab.reload()
+  open_nest(tab, 2)
+  expect (gaps(tab), owners(tab)) == ([2, 5], "P?") and pins(tab) == []
+}
+
+test "a saved pin that has no marker is ignored" {
+  tab = open_tab("/")
+  attempt = `{"markers":[{"gap":9},{"gap":4}],"had_hint":false,"pinned_gaps":[0,4,4,99]}`
+  tab.store(:local, "pebble-truce-unfinished", "\{\"rrrrrrbbbb/2\":{attempt}\}")
+  tab.reload()
+  tab.press_in("Marker 1", "right")
+  expect gaps(tab) == [0, 4] and pins(tab) == ["2"]
 }

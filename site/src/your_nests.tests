@@ -90,6 +90,7 @@ test "any move or hint puts its ring first, in every tab" {
   (target, key) = each(
     (css("#arc-2"), "m"),
     (css("#marker-2"), "right"),
+    (css("#marker-2"), "p"),
     (Text("Hint"), "enter"),
     (Text("Undo"), "enter"),
     (Text("Redo"), "enter"),

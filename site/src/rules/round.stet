@@ -56,6 +56,14 @@ pub fn Round.with_markers(self, markers: [Marker]) -> Round? {
   Round { puzzle: @puzzle, division: try Division.from_markers(@puzzle.ring, markers) }
 }
 
+// The same board with just the markers in these gaps pinned. A gap that has no marker is ignored.
+pub fn Round.with_pins(self, gaps: [Size]) -> Round {
+  claim result.puzzle == @puzzle and result.division == @division
+  claim every gap: Size { result.pins.has(gap) == (gaps.has(gap) and @division.is_cut_at(gap)) }
+
+  Round { ..self, pins: Set.of(gaps.filter(gap => @division.is_cut_at(gap))) }
+}
+
 pub fn Round.is_pinned(self, marker: Size) -> Bool {
   require marker < @division.markers.size
 

@@ -42,7 +42,7 @@ fn wanted_round() -> (Round, Bool) {
   start = Round(address.wanted_puzzle)
   attempt = unfinished.attempt_at(start.puzzle.ring) else return (start, false)
   resumed = start.with_markers(attempt.markers) else return (start, false)
-  (resumed, attempt.had_hint)
+  (resumed.with_pins(attempt.pinned_gaps), attempt.had_hint)
 }
 
 pub fn play(step: Step) {
@@ -104,6 +104,7 @@ fn save() {
   unfinished.keep(ring, unfinished.Attempt {
     markers: @round.division.markers,
     had_hint: hints.had_hint,
+    pinned_gaps: @round.pins.keys(),
   })
 }
 

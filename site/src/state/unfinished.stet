@@ -5,7 +5,7 @@ import ../rules/division { Marker }
 import ../rules/ring { Ring }
 
 // A hint is saved with the markers that it helped to place, so that it still costs the star.
-pub data Attempt { markers: List<Marker>, had_hint: Bool }
+pub data Attempt { markers: List<Marker>, had_hint: Bool, pinned_gaps: List<Size> = [] }
 Attempt is Json
 
 live saved = storage.slot("pebble-truce-unfinished", Map<Text, Attempt>())
