@@ -30,3 +30,13 @@ test "a shortage squawks, a share chirps and a truce has a fanfare, unless the s
   ]
   expect noises.join(",") == if presses == 1 { ",,,," } else { "~,~,!!,~,~~~~" }
 }
+
+test "a pin only clacks, even at a truce, and a pinned marker's arrows are silent" {
+  tab = open_tab("/?ring=rr&penguins=2")
+  tab.press_in(css("#arc-1"), "p")
+  expect noise_of(tab, css("#arc-2"), "m") == "~~~~"
+  expect noise_of(tab, "Marker 1", "p") == "~"
+
+  tab.visit("/?ring=rrbb&penguins=2")
+  expect [noise_of(tab, "Marker 1", "p"), noise_of(tab, "Marker 1", "left")] == ["~", ""]
+}

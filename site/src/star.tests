@@ -2,7 +2,7 @@
 import random
 import test_tabs { BrowserTab, css, open_tab }
 import ./gestures {
-  gaps, give_arc, is_settled, open_nest, owners, place_marker, standings_in, win_first_nest,
+  gaps, give_arc, is_settled, open_nest, owners, pins, place_marker, standings_in, win_first_nest,
 }
 
 with test_tabs
@@ -105,6 +105,33 @@ test "a truce in one tab doesn't forgive a hint that's shown later in another" {
   second.reload()
   win_first_nest(second)
   expect standings_in(second)[0] == settled
+}
+
+test "a pin on a settled ring costs no star, and isn't a truce that forgives a later hint" {
+  set_time_limit(120s)
+  (first, second) = (open_tab(first_nest), open_tab(first_nest))
+  win_first_nest(first)
+  second.click("Hint")
+  for key in ["p", "ctrl+z", "ctrl+shift+z"] { first.press_in("Marker 1", key) }
+  expect first.texts(css("#advice"))[0].ends_with(starred)
+
+  if each(true, false) { first.click("Start over") } else { first.reload() }
+  expect pins(first) == []
+  win_first_nest(first)
+  expect first.texts(css("#advice")) == ["Truce! Everyone has 3 red and 2 blue."]
+}
+
+test "a pin on a settled ring leaves it settled, so opening it again forgives its hint" {
+  set_time_limit(120s)
+  (first, second) = (open_tab(first_nest), open_tab(first_nest))
+  first.click("Hint")
+  win_first_nest(first)
+  if each(true, false) { second.press_in("Marker 1", "left") }
+  first.press_in("Marker 1", "p")
+  first.reload()
+  expect gaps(first) == [0, 3] and pins(first) == []
+  win_first_nest(first)
+  expect standings_in(first)[0] == starred
 }
 
 test "a hint that was saved only with its half-played ring still counts, after Start over too" {

@@ -23,6 +23,7 @@ pub data Account { debt: Debt, had_hint: Bool }
 pub type Event =
   | hint
   | move(is_truce: Bool)  // Undo and Redo are moves, and so is Start over on an unsettled ring.
+  | pin_settled  // A pin goes in or comes out while the ring is settled, which is no new truce.
   | start_over_settled
   | open(had_hint: Bool)  // This says whether the board that comes back had one.
 
@@ -30,6 +31,11 @@ pub fn Account.after(self, event: Event) -> Account {
   // A hint counts from the moment it's shown, and against any board that's played meanwhile.
   claim if event == :hint { result.debt == :hinted and result.had_hint }
   claim if event is :move(_) { result.had_hint == (@had_hint or @debt != :clear) }
+
+  // A pin on a settled ring costs no star, and forgives no hint that has come since the truce.
+  claim if event == :pin_settled {
+    result.had_hint == @had_hint and (result.debt == :hinted) == (@debt == :hinted)
+  }
 
   // A new try has had no hint, and one that comes back is as it was left.
   claim if event == :start_over_settled { not result.had_hint }
@@ -42,6 +48,7 @@ pub fn Account.after(self, event: Event) -> Account {
   had_hint = match event {
     :hint => true
     :move(_) => @had_hint or @debt != :clear
+    :pin_settled => @had_hint
     :start_over_settled => false
     :open(was_hinted) => was_hinted
   }
@@ -54,6 +61,7 @@ table debt_after(debt: Debt, event: Event) -> Debt {
   :clear                      | _                   => :clear
   _                           | :move(true)         => :left_settled
   :left_settled               | :move(false)        => :played_on
+  :played_on                  | :pin_settled        => :left_settled
   :left_settled               | :open(_)            => :clear
   :left_settled or :played_on | :start_over_settled => :clear
   _                           | _                   => debt

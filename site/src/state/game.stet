@@ -69,12 +69,14 @@ pub fn start_over() {
 
 pub fn undo() {
   clear_the_table()
-  if @history.undo(edit @round) { save() }
+  was_won = @is_won
+  if @history.undo(edit @round) { save(was_won) }
 }
 
 pub fn redo() {
   clear_the_table()
-  if @history.redo(edit @round) { save() }
+  was_won = @is_won
+  if @history.redo(edit @round) { save(was_won) }
 }
 
 pub fn ask_for_hint() {
@@ -83,21 +85,24 @@ pub fn ask_for_hint() {
   if @is_won { return }
 
   hints.note(@round.puzzle.ring, :hint)
-  if @can_start_over { save() } else { your_nests.put_first(@round.puzzle) }
+  if @can_start_over { save(was_won: false) } else { your_nests.put_first(@round.puzzle) }
 }
 
 fn change_to(take next: Round) {
   if next.has_board_of(@round) { return hand.let_go() }
 
   clear_the_table()
+  was_won = @is_won
   @history.record(replace(edit @round, next))
-  save()
+  save(was_won)
 }
 
 // A ring that's settled, or back at its start with no hint, begins afresh the next time.
-fn save() {
+fn save(was_won: Bool) {
   ring = @round.puzzle.ring
-  hints.note(ring, :move(@is_won))
+
+  // With no cut to spare, only a pin can change a settled board and leave it settled.
+  hints.note(ring, if was_won and @is_won { :pin_settled } else { :move(@is_won) })
   if @is_won { progress.record_truce(ring, hints.had_hint) }
   your_nests.put_first(@round.puzzle, standing())
   if @is_won or not (@can_start_over or hints.had_hint) { return unfinished.forget(ring) }
