@@ -199,3 +199,10 @@ test "a saved pin that has no marker is ignored" {
   tab.press_in("Marker 1", "right")
   expect gaps(tab) == [0, 4] and pins(tab) == ["2"]
 }
+
+test "Help explains pins" {
+  tab = open_tab("/")
+  tab.click("Help")
+  expect tab.has_text(css("#pins"), "If you’re sure of a marker, tap it and press Pin.")
+  expect tab.has_text(css("dialog"), "press P to pin or unpin it")
+}

@@ -20,6 +20,13 @@ pub view Help(on.close) {
       <li><b>"Listen to the squawks,"</b> " and keep adjusting until there are none."</li>
     </ol>
     <p>"A hint shows one step toward the fair division that’s closest to yours."</p>
+    <h4>"Pins"</h4>
+    <p id="pins">
+      "If you’re sure of a marker, tap it and press " <b>"Pin"</b>
+      ". It gets a square head, and stays in its gap until you tap it and press " <b>"Unpin"</b>
+      ", or start over. Pins cost no star. Hints work around them, and tell you if no truce keeps "
+      "them all."
+    </p>
     <h4>"Grades"</h4>
     <p id="grades">
       "A placing is a choice of gaps for all your markers, and it works if its arcs can be given out "
@@ -31,8 +38,8 @@ pub view Help(on.close) {
     </p>
     <h4>"With a keyboard"</h4>
     <p>
-      "Tab to a marker, and move it with the arrow keys. Tab to an arc, and press a penguin’s "
-      "initial to give it away, or Backspace to take it back."
+      "Tab to a marker, and move it with the arrow keys, or press P to pin or unpin it. Tab to an "
+      "arc, and press a penguin’s initial to give it away, or Backspace to take it back."
     </p>
     <shortcuts.Sheet commands={keys.commands}/>
     <h4>"Why so few cuts?"</h4>
