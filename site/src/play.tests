@@ -1,7 +1,7 @@
 // Plays the page at random, and after each action compares all that it shows with a plain model.
 import random
 import test_tabs { BrowserTab, css, open_tab }
-import ./gestures { gaps, owners }
+import ./gestures { gaps, owners, pins }
 import ./rules/fairness { is_fair }
 import ./rules/hint { hint_for }
 import ./rules/ring { Color, Penguin }
@@ -16,7 +16,7 @@ data Game { rounds: List<Round>, at: Size = 0 }
 fn Game.round(self) -> Round { @rounds[@at] }
 
 fn Game.change_to(edit self, take next: Round) {
-  if next.division == @round().division { return }
+  if next == @round() { return }
   @rounds.truncate(@at + 1)
   @rounds.push(next)
   @at += 1
@@ -24,16 +24,21 @@ fn Game.change_to(edit self, take next: Round) {
 
 fn Game.play(edit self, step: Step) { @change_to(@round().after(step)) }
 
-fn Game.can_start_over(self) -> Bool { @round().division != Round(@round().puzzle).division }
+fn Game.can_start_over(self) -> Bool { @round() != Round(@round().puzzle) }
 
-type Action = nudge | give | follow_hint | undo | redo | start_over
+type Action = nudge | give | pin | follow_hint | undo | redo | start_over
 
 // Hints come up most, so that some games get as far as a truce.
-const actions: List<Action> = Action.all + List.filled(6, Action.follow_hint)
+const actions: List<Action> = Action.all + List.filled(8, Action.follow_hint)
 
 fn give(tab: BrowserTab, edit game: Game, arc: Size, owner: Penguin?) {
   tab.press_in(css("#arc-{arc + 1}"), owner?.initial.lower_ascii() else "delete")
   game.play(:give(arc, owner))
+}
+
+fn toggle_pin(tab: BrowserTab, edit game: Game, marker: Size) {
+  tab.press_in("Marker {marker + 1}", "p")
+  game.play(if game.round().is_pinned(marker) { :unpin(marker) } else { :pin(marker) })
 }
 
 fn act(tab: BrowserTab, edit game: Game, edit rng: random.Rng) {
@@ -43,6 +48,8 @@ fn act(tab: BrowserTab, edit game: Game, edit rng: random.Rng) {
     :nudge => {
       (key, direction) = [("right", 1), ("up", 1), ("left", -1), ("down", -1)][rng.below(4)]
       tab.press_in("Marker {marker + 1}", key)
+      if game.round().is_pinned(marker) { return }
+
       var gap: Int = division.markers[marker].gap
       while division.is_cut_at(gap) {
         gap = (gap + direction).floor_mod(division.ring.pebbles.size)
@@ -51,6 +58,7 @@ fn act(tab: BrowserTab, edit game: Game, edit rng: random.Rng) {
       game.play(:move(marker, gap))
     }
     :give => give(tab, edit game, marker, Penguin.all.get(rng.below(5)))
+    :pin => toggle_pin(tab, edit game, marker)
     :follow_hint => {
       tab.press_in("Marker 1", "h")
       match hint_for(game.round())?.step {
@@ -63,7 +71,11 @@ fn act(tab: BrowserTab, edit game: Game, edit rng: random.Rng) {
           expect tab.has_text(css("#advice"), words)
           give(tab, edit game, arc, owner)
         }
-        some(:pin(_) | :unpin(_)) => panic("nothing is pinned")
+        some(:unpin(hinted)) => {
+          expect tab.has_text(css("#advice"), "Unpin marker {hinted + 1}.")
+          toggle_pin(tab, edit game, hinted)
+        }
+        some(:pin(_)) => panic("a hint put a pin in")
         none => expect tab.count(css(".hinted")) == 0
       }
     }
@@ -102,6 +114,8 @@ fn expect_shows(tab: BrowserTab, game: Game) -> Bool {
   expect gaps(tab) == round.division.markers.map(marker => Int(marker.gap))
   expect owners(tab)
     == round.division.markers.map(marker => marker.owner?.initial else "?").join("")
+  pinned = List.filled_by(round.puzzle.allowance, at => at).filter(at => round.is_pinned(at))
+  expect pins(tab) == pinned.map(at => "{at + 1}")
   expect tab.is_enabled("Undo") == (game.at > 0)
   expect tab.is_enabled("Redo") == (game.at + 1 < game.rounds.size)
 
@@ -130,7 +144,7 @@ test "the page shows just what's been played, on rings of all five colors" {
   var rng = random.new(each(1, 2))
 
   var truces = 0
-  for _ in 0..50 {
+  for _ in 0..60 {
     act(tab, edit game, edit rng)
     if expect_shows(tab, game) { truces += 1 }
   }
