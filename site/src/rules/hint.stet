@@ -329,5 +329,13 @@ pub proof fn hints_lead_to_a_truce(round: Round) {
       }
   }
 
-  if hint_for(round) is some(hint) { step_comes_nearer(round, hint.step, hint.solution) }
+  if hint_for(round) is some(hint) {
+    step_comes_nearer(round, hint.step, hint.solution)
+    pins_lost_after(round, hint.step, hint.solution)
+    if hint_for(round.after(hint.step)) is some(next) {
+      pins_lost_after(round, hint.step, next.solution)
+      prove is_as_near(hint.solution, next.solution, round)
+      prove is_as_near(next.solution, hint.solution, round.after(hint.step))
+    }
+  }
 }

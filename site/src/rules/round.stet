@@ -43,7 +43,7 @@ pub fn Round.new(take puzzle: Puzzle) -> Round {
   Round { puzzle: Frozen.of(puzzle), division }
 }
 
-// The same puzzle with these markers. It's none unless they fit its ring and its allowance.
+// The same puzzle with these markers and no pins. It's none unless they fit its ring and allowance.
 pub fn Round.with_markers(self, markers: [Marker]) -> Round? {
   claim (result is not none)
     == (markers.size == @puzzle.allowance
@@ -59,7 +59,9 @@ pub fn Round.with_markers(self, markers: [Marker]) -> Round? {
 // The same board with just the markers in these gaps pinned. A gap that has no marker is ignored.
 pub fn Round.with_pins(self, gaps: [Size]) -> Round {
   claim result.puzzle == @puzzle and result.division == @division
-  claim every gap: Size { result.pins.has(gap) == (gaps.has(gap) and @division.is_cut_at(gap)) }
+  claim every gap: Size {
+    result.pins.has(gap) == (gaps.has(gap) and @division.is_cut_at(gap))
+  }
 
   Round { ..self, pins: Set.of(gaps.filter(gap => @division.is_cut_at(gap))) }
 }

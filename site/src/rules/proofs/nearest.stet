@@ -28,28 +28,51 @@ proof fn marker_order_is_irrelevant(a: Division, b: Division) {
 proof fn nearest_found_is_nearest(round: Round, solution: Division) {
   require every found in round.puzzle.solutions { is_as_near(solution, found, round) }
   claim is_nearest(solution, round)
-  claim if cuts_will_work(round) { has_cuts_of(solution, round.division) }
+  claim if pins_will_work(round) { keeps_pins(solution, round) }
+  claim if cuts_will_work(round) {
+    has_cuts_of(solution, round.division) and keeps_pins(solution, round)
+  }
 
   spec division = round.division
   prove every other: Division {
     if is_solution(other, round.puzzle.ring, round.puzzle.allowance) {
       is_as_near(solution, other, round)
+        and (keeps_pins(solution, round) or not keeps_pins(other, round))
         and (has_cuts_of(solution, division) or not has_cuts_of(other, division))
     }
   } by {
     if round.puzzle.solutions.first_where(it => other.markers.all(marker => it.markers.has(marker)))
         is some(found) {
-      more_markers_keep_more(found, other, division)
+      more_markers_keep_more(found, other, round)
+      all_pins_are_kept(other, round)
+      all_pins_are_kept(solution, round)
       all_cuts_are_kept(other, division)
       all_cuts_are_kept(solution, division)
     }
   }
 }
 
-proof fn more_markers_keep_more(a: Division, b: Division, division: Division) {
+proof fn more_markers_keep_more(a: Division, b: Division, round: Round) {
   require every marker in b.markers { a.markers.has(marker) }
-  claim cuts_kept(a, division) >= cuts_kept(b, division)
-  claim gifts_kept(a, division) >= gifts_kept(b, division)
+  claim pins_lost(a, round) <= pins_lost(b, round)
+  claim cuts_kept(a, round.division) >= cuts_kept(b, round.division)
+  claim gifts_kept(a, round.division) >= gifts_kept(b, round.division)
+}
+
+proof fn all_pins_are_kept(solution: Division, round: Round) {
+  claim pins_lost(solution, round) >= 0
+  claim (pins_lost(solution, round) == 0) == keeps_pins(solution, round)
+  claim if has_cuts_of(solution, round.division) { keeps_pins(solution, round) }
+}
+
+// Only the pin that comes out can make a difference to how many a solution loses.
+proof fn pins_lost_after(round: Round, step: Step, solution: Division) {
+  require round.allows(step), step is not :pin(_)
+
+  spec is_freed = step is :unpin(marker)
+    and round.is_pinned(marker)
+    and not solution.is_cut_at(round.division.markers[marker].gap)
+  claim pins_lost(solution, round.after(step)) == pins_lost(solution, round) - Int(is_freed)
 }
 
 proof fn all_cuts_are_kept(solution: Division, division: Division) {
@@ -60,11 +83,14 @@ proof fn all_cuts_are_kept(solution: Division, division: Division) {
 proof fn step_comes_nearer(round: Round, step: Step, solution: Division) {
   require solution.ring == round.puzzle.ring
   require round.allows(step), belongs_to(solution, step, round.division)
+  require if step is :move(marker, _) { not round.is_pinned(marker) }
 
   spec before = round.division
   spec after = round.after(step).division
   claim if step is :move(_, _) {
     cuts_kept(solution, after) == cuts_kept(solution, before) + 1
+  } else if step is :unpin(_) {
+    cuts_kept(solution, before) < before.markers.size and after == before
   } else {
     cuts_kept(solution, before) == before.markers.size
       and cuts_kept(solution, after) == before.markers.size
@@ -94,6 +120,7 @@ proof fn winning_slide_is_hinted(round: Round, solution: Division, step: Step) {
   require is_best_found(solution, round), not is_fair(round.division)
   require round.allows(step), belongs_to(solution, step, round.division)
   require if step is :move(marker, gap) { is_best_move(solution, round.division, marker, gap) }
+  require (step is :unpin(_)) != keeps_pins(solution, round)
   claim if has_winning_slide(round) and not cuts_will_work(round) {
     is_fair(round.after(step).division)
   }
@@ -101,8 +128,10 @@ proof fn winning_slide_is_hinted(round: Round, solution: Division, step: Step) {
   spec division = round.division
   prove every marker: Size {
     every gap: Size {
-      if is_winning_slide(division, marker, gap) and not cuts_will_work(round) {
-        is_one_move_from(solution, division)
+      if is_winning_slide(division, marker, gap)
+          and not round.is_pinned(marker)
+          and not cuts_will_work(round) {
+        is_one_move_from(solution, division) and keeps_pins(solution, round)
       }
     }
   } by {
@@ -115,7 +144,8 @@ proof fn winning_slide_is_hinted(round: Round, solution: Division, step: Step) {
 proof fn winning_slide_is_not_missed(round: Round, solution: Division, marker: Size, gap: Size) {
   require is_best_found(solution, round), not is_fair(round.division)
   require is_winning_slide(round.division, marker, gap), not cuts_will_work(round)
-  claim is_one_move_from(solution, round.division)
+  require not round.is_pinned(marker)
+  claim is_one_move_from(solution, round.division) and keeps_pins(solution, round)
 
   spec division = round.division
   spec won = division.moved(marker, gap)
@@ -124,6 +154,9 @@ proof fn winning_slide_is_not_missed(round: Round, solution: Division, marker: S
   if round.puzzle.solutions.first_where(found => won.markers.all(it => found.markers.has(it)))
       is some(found) {
     slide_comes_all_the_way(division, found, marker, gap)
+    prove keeps_pins(won, round)
+    all_pins_are_kept(found, round)
+    all_pins_are_kept(solution, round)
     all_cuts_are_kept(solution, division)
     gifts_are_cuts(solution, division)
     gifts_are_cuts(found, division)
