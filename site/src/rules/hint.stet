@@ -321,8 +321,8 @@ spec fn hints_left(round: Round, solution: Division) -> Int {
 // and one for each pin that has to come out.
 pub proof fn hints_lead_to_a_truce(round: Round) {
   claim if hint_for(round) is some(hint) {
-    1
-        <= hints_left(round, hint.solution)
+    hints_left(round, hint.solution) >= 1
+      and hints_left(round, hint.solution)
         <= 2 * round.puzzle.allowance + pins_lost(hint.solution, round)
       and if hint_for(round.after(hint.step)) is some(next) {
         hints_left(round.after(hint.step), next.solution) < hints_left(round, hint.solution)

@@ -107,8 +107,6 @@ proof fn step_comes_nearer(round: Round, step: Step, solution: Division) {
     :give(arc, owner) => {
       prove after.markers
         == before.markers.with_item_at(arc, Marker { gap: before.markers[arc].gap, owner })
-      prove not solution.markers.has(before.markers[arc])
-        and solution.markers.has(after.markers[arc])
     }
     :pin(_) | :unpin(_) => {}
   }
