@@ -36,8 +36,9 @@ That costs the star, like any hint.
 - While a pinned marker is held, no gaps are offered and the advice says that it's pinned, even
   over a hint or a truce. Those come back when it's let go.
 - Pinning and unpinning are moves, for Undo, Redo and Your nests, and cost no star. On a settled
-  ring they aren't another truce, so they forgive no hint. Start over takes all the pins out, a new
-  try has none, and a link carries none.
+  ring they aren't another truce, so a hint that another tab has shown since is neither forgiven nor
+  held against this try. Start over takes all the pins out, a new try has none, and a link carries
+  none.
 - **Hint** shows one marker to move or, once the cuts will work, one arc to hand over. It heads for
   the solution that keeps the most of your pins, and then of your cuts. It never moves a pinned
   marker. If no solution keeps all the pins, it first names one to take out, and as few as will do.
@@ -93,12 +94,14 @@ way to place the markers and give out the arcs.
 | Fair means equal whole counts | A division is judged fair exactly when nothing is left over and all the penguins have the same number of each color. That's also exactly when all of them are content. | fairness.stet, squawk.stet |
 | The pebbles stay in order | No step changes the ring, or the number of markers, which is the allowance. | round.stet |
 | A marker only disturbs its own two arcs | A slide changes no arc's owner. After a hop, the two arcs go to whoever had the longer, or in a tie, the one behind. No other pebble changes hands. | division.stet |
+| A pinned marker stays put | No step moves a pinned marker, and only its own Pin or Unpin changes whether it's pinned. Those change no cut and no arc's owner. Other markers move, and arcs are given, just as they would with no pins. That Undo, Redo and a reload bring back the right pins is only tested. | round.stet |
 | The allowance is enough, and no more | A puzzle has a fair division with just that many cuts, and there's none with fewer. A ring is refused exactly when it takes over 8. The search misses no solution. That its answers are fair is checked on every call, and only those that pass are kept. | puzzle.stet, search.stet |
-| Every puzzle can be started | Its markers get gaps of their own, and all its arcs are in the nest. | round.stet |
-| A hint belongs to a solution | There's a hint exactly when the division isn't fair. It moves a marker that a fair division within the allowance doesn't use to a free gap that it does, or, once all the cuts match, gives an arc to its owner there. | hint.stet |
-| A hint heads for the nearest solution | No solution at all keeps more of the player's cuts, or as many cuts and more of the arcs' owners. If the cuts already work, it never moves a marker. Otherwise, if one slide would make a truce, so does the hint. No other move toward its solution leaves more arcs with the right penguins, though a hop may still take an arc from its owner. | hint.stet |
-| The hints lead to a truce | Following one after another takes at most two for each cut. | hint.stet |
-| A hint is forgiven only by a new try | A hint counts at once, and against any try that's played while it does. Whatever follows, it's forgiven only by a truce and then Start over or opening the ring, and straight after a truce either of those does forgive it. Nothing but a hint makes one count. That the page reports each of these events, saves the answer and awards the star by it is only tested. | star.stet |
+| Every puzzle can be started | Its markers get gaps of their own, all its arcs are in the nest, and nothing is pinned. | round.stet |
+| A hint belongs to a solution | There's a hint exactly when the division isn't fair. It moves a marker that a fair division within the allowance doesn't use to a free gap that it does, or, once all the cuts match, gives an arc to its owner there. Or it unpins a marker that the division doesn't use. | hint.stet |
+| A hint leaves the pins alone | It never moves a pinned marker. If any solution keeps all the pins, the hint's does, and following it leaves them in. It says to unpin a marker exactly when none does. | hint.stet |
+| A hint heads for the nearest solution | No solution at all keeps more of the player's pins, or as many and more of the cuts, or as many of both and more of the arcs' owners. If the cuts already work, it never moves or unpins a marker. Otherwise, if one slide of a marker that isn't pinned would make a truce, so does the hint. No other move toward its solution leaves more arcs with the right penguins, though a hop may still take an arc from its owner. | hint.stet |
+| The hints lead to a truce | Following one after another takes at most two for each cut, and one for each pin that has to come out. | hint.stet |
+| A hint is forgiven only by a new try | A hint counts at once, and against any try that's played while it does, except by a pin on a settled ring. Whatever follows, it's forgiven only by a truce and then Start over or opening the ring, and straight after a truce either of those does forgive it. Nothing but a hint makes one count. That the page reports each of these events, saves the answer and awards the star by it is only tested. | star.stet |
 | The builder keeps a ring shareable | More and Fewer change one share by one, and are refused only if the ring would be overfull or empty, or there's none to take. The other colors stay in order. A swap or a shuffle keeps the pebbles. A new flock keeps the shares, unless they don't fit, and never loses a color. | building.stet |
 | A grade is exact | A puzzle's grade is the one that comes of counting every set of gaps that any fair division cuts, each once, against all the ways to choose that many gaps. | grade.stet, puzzle.stet |
 | A found ring is what was asked for, and new | It has the flock and the grade, at least 12 pebbles and 2 colors, and markers that don't start in a placing that works. It isn't one of the twelve, or of the listed rings that the search is given, however turned, flipped and recolored. Those rules are checked on every shuffle, and it's the check that's proved. That a ring is ever found is only tested. | exploring.stet, repeat.stet |
@@ -110,14 +113,14 @@ page only names a marker, an arc or a gap that exists is checked on every call. 
 read and graded as the page is built, so a bad one stops the build. Solving and hinting are proved to end, but
 not to be quick. The ring with the most solutions that a search has turned up, nearly 58,000, is
 `ryyybbyrbrybbrybryryrbyyryyb` for four penguins. In Chromium on a desktop it took about a second to
-open, and under 0.2 seconds for a hint. Measured there by hand, a find took under 0.2 seconds in 30
+open, and under 0.2 seconds for a hint, with pins or without. Measured there by hand, a find took under 0.2 seconds in 30
 tries of each choice, giving up took 1.7, and Nests opened in half a second with 200 rings of the
 largest size. No test checks those times, since a test's clock stands still.
 
 These are only tested:
 
 - That the page passes the rules what the player did, and shows their answers. Random games with
-  the keyboard, in five colors, are compared with a model after each action, undo and redo too.
+  the keyboard, in five colors, are compared with a model after each action, pins, undo and redo too.
 - That a truce earns the star just if its try had no hint. Random games in two tabs, with reloads,
   Undo and Start over, are compared with a model.
 - That Your nests has the right rings, order and standings in every tab. Random play and finds in two
@@ -133,7 +136,8 @@ These are only tested:
 - All else that the page draws and says, its gestures, links and what it saves.
 - Which noise a step makes, and that none starts while the sound is off.
 - Which move a hint picks where several leave as many arcs right, and that the hints move each
-  marker and give each arc at most once.
+  marker and give each arc at most once. That with nothing pinned they're just as they were before
+  pins was checked by hand, on 1,423 hints in the twelve nests.
 - That a dragged marker lands in the *nearest* free gap, and an arrow key finds the next one.
 - Which shares shrink for a larger flock.
 - That each of the twelve nests takes at most 8 cuts, and doesn't start with its markers in place.
