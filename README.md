@@ -86,7 +86,12 @@ That costs the star, like any hint.
 ## The rules that it keeps
 
 These are proved of the functions in site/src/rules, for every ring that the page takes and every
-way to place the markers and give out the arcs.
+way to place the markers and give out the arcs. A solution is a fair division with just the allowed
+number of cuts. A step is moving a marker, giving an arc, pinning or unpinning.
+
+The proofs stop at the edge of rules/. That the page tells the rules what the player did, shows their
+answers and saves them is only tested. So are Undo, Redo, Start over, reloads and second tabs, and
+what they do to the board and its pins.
 
 | Rule | What's proved | Where |
 |-|-|-|
@@ -94,28 +99,30 @@ way to place the markers and give out the arcs.
 | Fair means equal whole counts | A division is judged fair exactly when nothing is left over and all the penguins have the same number of each color. That's also exactly when all of them are content. | fairness.stet, squawk.stet |
 | The pebbles stay in order | No step changes the ring, or the number of markers, which is the allowance. | round.stet |
 | A marker only disturbs its own two arcs | A slide changes no arc's owner. After a hop, the two arcs go to whoever had the longer, or in a tie, the one behind. No other pebble changes hands. | division.stet |
-| A pinned marker stays put | No step moves a pinned marker, and only its own Pin or Unpin changes whether it's pinned. Those change no cut and no arc's owner. Other markers move, and arcs are given, just as they would with no pins. That Undo, Redo and a reload bring back the right pins is only tested. | round.stet |
+| A pinned marker stays put | No step moves a pinned marker, and the only step that takes its pin out is unpinning it. Pinning and unpinning change no cut and no arc's owner. Other markers move, and arcs are given, just as they would with no pins. | round.stet |
 | The allowance is enough, and no more | A puzzle has a fair division with just that many cuts, and there's none with fewer. A ring is refused exactly when it takes over 8. The search misses no solution. That its answers are fair is checked on every call, and only those that pass are kept. | puzzle.stet, search.stet |
 | Every puzzle can be started | Its markers get gaps of their own, all its arcs are in the nest, and nothing is pinned. | round.stet |
-| A hint belongs to a solution | There's a hint exactly when the division isn't fair. It moves a marker that a fair division within the allowance doesn't use to a free gap that it does, or, once all the cuts match, gives an arc to its owner there. Or it unpins a marker that the division doesn't use. | hint.stet |
-| A hint leaves the pins alone | It never moves a pinned marker. If any solution keeps all the pins, the hint's does, and following it leaves them in. It says to unpin a marker exactly when none does. | hint.stet |
-| A hint heads for the nearest solution | No solution at all keeps more of the player's pins, or as many and more of the cuts, or as many of both and more of the arcs' owners. If the cuts already work, it never moves or unpins a marker. Otherwise, if one slide of a marker that isn't pinned would make a truce, so does the hint. No other move toward its solution leaves more arcs with the right penguins, though a hop may still take an arc from its owner. | hint.stet |
+| A hint belongs to a solution | There's a hint exactly when the division isn't fair, and it's a step toward one solution. It unpins a marker whose gap that solution doesn't cut, or moves such a marker to a free gap that it does cut. Once all the cuts match, it gives an arc to the penguin who has it in that solution. | hint.stet |
+| A hint leaves the pins alone | It never moves a pinned marker. If any solution keeps all the pins, the hint heads for one that does. It says to unpin a marker exactly when none does. | hint.stet |
+| A hint heads for the nearest solution | The nearest keeps the most of the player's pins, then of the cuts, and then of the arcs' owners. If the cuts already work, a hint only gives out arcs. If they don't, and one slide of an unpinned marker would make a truce, the hint makes one. Of the moves toward its solution, it picks one that leaves the most arcs with the right penguins, though a hop may still take an arc from its owner. | hint.stet |
 | The hints lead to a truce | Following one after another takes at most two for each cut, and one for each pin that has to come out. | hint.stet |
-| A hint is forgiven only by a new try | A hint counts at once, and against any try that's played while it does, except by a pin on a settled ring. Whatever follows, it's forgiven only by a truce and then Start over or opening the ring, and straight after a truce either of those does forgive it. Nothing but a hint makes one count. That the page reports each of these events, saves the answer and awards the star by it is only tested. | star.stet |
+| A hint is forgiven only by a new try | A hint counts against its ring at once, and against any try that makes a move while it counts. A pin on a settled ring isn't such a move. Forgiving it takes a truce, and later Start over or opening the ring. Straight after a truce, either of those does forgive it. Nothing but a hint makes one count. Awarding the star by this is only tested. | star.stet |
 | The builder keeps a ring shareable | More and Fewer change one share by one, and are refused only if the ring would be overfull or empty, or there's none to take. The other colors stay in order. A swap or a shuffle keeps the pebbles. A new flock keeps the shares, unless they don't fit, and never loses a color. | building.stet |
-| A grade is exact | A puzzle's grade is the one that comes of counting every set of gaps that any fair division cuts, each once, against all the ways to choose that many gaps. | grade.stet, puzzle.stet |
+| A grade is exact | It comes of counting all the placings that work, each once, against all the placings that there are. | grade.stet, puzzle.stet |
 | A found ring is what was asked for, and new | It has the flock and the grade, at least 12 pebbles and 2 colors, and markers that don't start in a placing that works. It isn't one of the twelve, or of the listed rings that the search is given, however turned, flipped and recolored. Those rules are checked on every shuffle, and it's the check that's proved. That a ring is ever found is only tested. | exploring.stet, repeat.stet |
-| The list loses no ring and no star | Each ring that has a note is listed once, with the best standing in its notes, and the latest is first. So nothing is lost while each note is kept, or replaced by one with the same ring and standing. That the page writes and keeps its notes that way is only tested. | listing.stet |
-| The rules never panic | Nor do they overflow, so long as they're given a marker, an arc or a gap that exists. | `must not panic`, which covers each file |
+| Your nests loses no ring and no star | Each ring that's been saved is listed once, with the best standing that's saved for it, and the latest is first. That rings and stars get saved, and stay saved, is only tested. Nothing is proved of keeping the twelve's stars. | listing.stet |
+| The rules never panic | Nor do they overflow, so long as they're given a marker, an arc or a gap that exists. That much is checked on every call. | `must not panic`, in each file but nests.stet |
 
-The proofs stop at the edge of rules/. Nothing in state/, views/ or art/ is proved, and that the
-page only names a marker, an arc or a gap that exists is checked on every call. The twelve nests are
-read and graded as the page is built, so a bad one stops the build. Solving and hinting are proved to end, but
-not to be quick. The ring with the most solutions that a search has turned up, nearly 58,000, is
-`ryyybbyrbrybbrybryryrbyyryyb` for four penguins. In Chromium on a desktop it took about a second to
-open, and under 0.2 seconds for a hint, with pins or without. Measured there by hand, a find took under 0.2 seconds in 30
-tries of each choice, giving up took 1.7, and Nests opened in half a second with 200 rings of the
-largest size. No test checks those times, since a test's clock stands still.
+The twelve nests are read and graded as the page is built, so a bad one stops the build.
+
+Solving and hinting are proved to end, but not to be quick. No test checks their times, since a
+test's clock stands still, so these were measured by hand, in Chromium on a desktop:
+
+- The ring with the most solutions that a search has turned up, over 107,000, is
+  `brbrbbbrbbgbbgrbbgbrgbrbrbrb` for four penguins. It took about a second to open, and under 0.2
+  seconds for a hint.
+- A find took under 0.2 seconds in 30 tries of each choice, and giving up took 1.7.
+- Nests opened in half a second with 200 rings of the largest size.
 
 These are only tested:
 
