@@ -11,13 +11,6 @@ same number of each color. (Mathematicians call it necklace splitting.)
 
 It's written in Stet, whose pages are experimental. It has only been tried in Chromium.
 
-## A question for the owner
-
-What should Hint say when no fair division keeps all the pins? Hints are to leave pins alone, but a
-hint must also belong to a solution, and the hints must lead to a truce. So in just that case it
-says "Hint: no truce keeps all your pins. Unpin marker 2." The player takes the pin out, or doesn't.
-That costs the star, like any hint.
-
 ## Playing
 
 - **Slide the markers** round the ring, and **drag each arc to a penguin**, who squawks about what
@@ -41,10 +34,12 @@ That costs the star, like any hint.
   none.
 - **Hint** shows one marker to move or, once the cuts will work, one arc to hand over. It heads for
   the solution that keeps the most of your pins, and then of your cuts. It never moves a pinned
-  marker. If no solution keeps all the pins, it first names one to take out, and as few as will do.
+  marker. If no solution keeps all the pins, it first names one to take out, and as few as will do:
+  "Hint: no truce keeps all your pins. Unpin marker 2." That costs the star, like any hint.
 - **Nests** has twelve rings, and a try with no hint earns a star, which is then kept. The browser
   remembers those, and whether the sound is on. On any ring, the truce's advice ends with
-  "★ No hints" just if that try had none.
+  "★ No hints" just if that try had none. Pressing the nest that's already on the table doesn't open
+  it again, so a truce stays.
 - Every ring has a **grade**. A placing is a set of gaps, as many as the allowance, and it works if
   its arcs can be given out fairly. A ring is Gentle if at least 1 placing in 250 works, else Tricky
   if at least 1 in 5,000 does, and else Fierce. Nests and the builder show the grade, and a ring
@@ -53,7 +48,8 @@ That costs the star, like any hint.
   browser remembers that choice. The ring has at least 12 pebbles and 2 colors, and its markers
   don't start in a placing that works. It never repeats one of the twelve or of Your nests, for the
   same flock, even turned, flipped or recolored. If none is found in 1.5 seconds or 2,000 shuffles,
-  the page says so, and nothing changes. Gentle rings for four are the scarcest: it knows of 432.
+  the page says so, and nothing changes. It may give up while rings remain, and can be asked again.
+  Gentle rings for four are the scarcest: it knows of 432.
 - At a truce on nest 12 or outside the twelve, **Another nest** finds one with that ring's flock and
   grade, and leaves the remembered choice alone.
 - **Your nests** lists your rings outside the twelve, and is the same in every tab. A find, a move or
@@ -81,7 +77,7 @@ That costs the star, like any hint.
   each color, where "1/3" means that the penguin has one and needs three. The ring stays put whatever
   is said, and turning the phone keeps the game. At 375 by 667 and 844 by 390, the ring is at least
   260 pixels across and no words are under 12. On a smaller screen, it's the ring that shrinks.
-  Dialogs may scroll.
+  Dialogs may scroll, and a tablet may have to.
 
 ## The rules that it keeps
 
