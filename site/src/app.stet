@@ -4,6 +4,7 @@ import ./art/scenery { Scenery }
 import ./state/game
 import ./state/keys
 import ./state/speaker { BrowserSpeaker, Speaker }
+import ./state/unfinished
 import ./views/arc { CarriedArc }
 import ./views/board { Board }
 import ./views/controls { Controls }
@@ -12,6 +13,10 @@ import ./views/heading { Heading }
 
 // This lets the page be served from any folder.
 const config = site.Config { base: "./" }
+
+// Only a move replaces or erases the board that a ring comes back with.
+claim never uses unfinished.keep except [game.change_to, game.undo, game.redo]
+claim never uses unfinished.forget except [game.change_to, game.undo, game.redo]
 
 with Speaker = BrowserSpeaker {}
 

@@ -1,7 +1,7 @@
 // Only a move changes the board that a ring comes back with, whatever is pressed in any tab.
 import test_tabs { BrowserTab, css, open_tab }
 import ./gestures {
-  advice_in, gaps, give_arc, owners, pins, place_marker, standings_in, win_first_nest,
+  advice_in, gaps, give_arc, is_settled, owners, pins, place_marker, standings_in, win_first_nest,
 }
 
 with test_tabs
@@ -66,4 +66,54 @@ test "Start over at an old truce keeps the hint that counted against another tab
   expect board_in(later) == Board { gaps: [8, 3], owners: "P?" }
   give_arc(later, 2, "Mabel")
   expect advice_in(later) == truce_without_star and standings_in(later)[0] == "✓ Settled"
+}
+
+// The rest leaves two tabs in each pair of states, and presses all that isn't a move in the older.
+
+const start = Board { gaps: [0, 3] }
+
+type State = half_played | back_at_start | settled
+
+fn play_until(tab: BrowserTab, state: State) {
+  if state != :settled {
+    tab.press_in("Marker 1", "right")
+    tab.press_in("Marker 1", "p")
+    if state == :back_at_start { tab.press_in("Start over", "enter") }
+    return
+  }
+
+  while gaps(tab)[0] != 8 { tab.press_in("Marker 1", "left") }
+  tab.press_in(css("#arc-1"), "p")
+  tab.press_in(css("#arc-2"), "m")
+}
+
+// These are pressed in this order, so Hint comes both before a new try and in one.
+type Press = hint | same_nest | new_try | hint_again | other_nest | reload
+
+fn press(tab: BrowserTab, what: Press) {
+  match what {
+    :hint | :hint_again => tab.press_in("Marker 1", "h")
+    :new_try => if is_settled(tab) { tab.press_in("Start over", "enter") }
+    :same_nest => for control in [Text("Nests"), css("#nest-1")] { tab.press_in(control, "enter") }
+    :other_nest => {
+      for control in [Text("Nests"), css("#nest-2")] { tab.press_in(control, "enter") }
+      for key in ["left", "h"] { tab.press_in("Marker 1", key) }
+      tab.back()
+    }
+    :reload => tab.reload()
+  }
+}
+
+test "whatever else is pressed in an older tab, a ring comes back with the board of its last move" {
+  set_time_limit(120s)
+  (older, later) = (open_tab(first_nest), open_tab(first_nest))
+  older.press_in("Sound", "enter")
+  play_until(older, each(State.all))
+  play_until(later, each(State.all))
+  kept = if is_settled(later) { start } else { board_in(later) }
+  for what in Press.all {
+    press(older, what)
+    later.reload()
+    expect board_in(later) == kept
+  }
 }
