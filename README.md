@@ -67,7 +67,10 @@ It's written in Stet, whose pages are experimental. It has only been tried in Ch
 - A tab that has shown a hint, or been played while one counted, keeps that hint for the rest of its
   try, even if another tab begins the ring again. A truce never forgives a hint that came after it.
 - A half-played ring comes back as it was left, with its pins, but with nothing to undo. If two tabs
-  play the same ring, the last move is the one that's kept.
+  play the same ring, the last move is the one that's kept. Only a move changes the board that a ring
+  comes back with. A hint in any tab counts against that board, even if it's the start. Beginning
+  the ring again shows the start in that tab, but another tab's board stays saved, with its hint,
+  until the next move.
 - **Build** makes your own, with up to 30 pebbles, 5 colors and 4 penguins. The page's address then
   names the ring, so you can send it to a friend. A ring that takes over 8 cuts is refused. The
   browser keeps the one ring that you're building. Changing the flock shuffles it, and any change can

@@ -96,6 +96,33 @@ test "a try keeps its hint when another tab begins a new one, which has none" {
   expect standings_in(second)[0] == starred
 }
 
+test "a try keeps its hint after a reload, though another tab settles the ring and begins it again" {
+  set_time_limit(120s)
+  (first, second) = (open_tab(first_nest), open_tab(first_nest))
+  if each(true, false) { first.press_in("Marker 1", "left") }
+  if each(true, false) { win_first_nest(second) }
+  first.click("Hint")
+  first.reload()
+  if is_settled(second) { second.click("Start over") }
+  win_first_nest(second)
+  second.click("Start over")
+  win_first_nest(first)
+  expect first.texts(css("#advice")) == ["Truce! Everyone has 3 red and 2 blue."]
+}
+
+test "a board that a hint counted against keeps it when an old truce is begun again" {
+  set_time_limit(120s)
+  (first, second) = (open_tab(first_nest), open_tab(first_nest))
+  win_first_nest(first)
+  second.click("Hint")
+  win_first_nest(second)
+  second.click("Undo")
+  first.click("Start over")
+  second.reload()
+  give_arc(second, 2, "Mabel")
+  expect second.texts(css("#advice")) == ["Truce! Everyone has 3 red and 2 blue."]
+}
+
 test "a truce in one tab doesn't forgive a hint that's shown later in another" {
   (first, second) = (open_tab(first_nest), open_tab(first_nest))
   first.click("Hint")
@@ -187,7 +214,7 @@ type Happening = hint | truce | new_try
 data Model {
   log: List<Happening> = [],
   is_left_settled: Bool = false,
-  // Whether a hint has had a part in each tab's try, and in the one that was played last.
+  // Whether a hint has had a part in each tab's try, and in the one that the ring comes back with.
   is_helped: List<Bool> = [false, false],
   was_last_helped: Bool = false,
 }
@@ -204,14 +231,14 @@ fn is_at_start(tab: BrowserTab) -> Bool { (gaps(tab), owners(tab)) == ([0, 3], "
 fn Model.note_move(edit self, tab: BrowserTab, at: Size) {
   if @has_hint_counting() { @is_helped[at] = true }
   @is_left_settled = is_settled(tab)
-  @was_last_helped = @is_helped[at]
+  @was_last_helped = @is_helped[at] and not @is_left_settled
   if @is_left_settled { @log.push(:truce) }
 }
 
 fn Model.note_new_try(edit self, tab: BrowserTab, at: Size) {
   expect is_at_start(tab) and tab.is_disabled("Undo") and tab.is_disabled("Redo")
   @log.push(:new_try)
-  (@is_left_settled, @is_helped[at], @was_last_helped) = (false, false, false)
+  (@is_left_settled, @is_helped[at]) = (false, false)
 }
 
 // Takes the next step toward a truce, or if there is one, takes an arc back.
@@ -239,8 +266,7 @@ fn act(tab: BrowserTab, at: Size, action: Action, edit model: Model) -> Text? {
       tab.press_in("Marker 1", "h")
       if was_settled { return none }
       model.log.push(:hint)
-      model.is_helped[at] = true
-      if not is_at_start(tab) { model.note_move(tab, at) }
+      (model.is_helped[at], model.was_last_helped, model.is_left_settled) = (true, true, false)
     }
     :step => step(tab, at, edit model)
     :solve => {

@@ -55,7 +55,8 @@ pub fn toggle_pin(marker: Size) {
   play(if @round.is_pinned(marker) { :unpin(marker) } else { :pin(marker) })
 }
 
-// Once the ring is settled, this begins a new try. Until then it's a move like any other.
+// Once the ring is settled, this begins a new try, and leaves any board that another tab has saved
+// since. Until then it's a move like any other.
 pub fn start_over() {
   start = Round(@round.puzzle)
   if not @is_won { return change_to(start) }
@@ -64,19 +65,18 @@ pub fn start_over() {
   @history.clear()
   @round = start
   hints.note(@round.puzzle.ring, :start_over_settled)
-  unfinished.forget(@round.puzzle.ring)
 }
 
 pub fn undo() {
   clear_the_table()
   was_won = @is_won
-  if @history.undo(edit @round) { save(was_won) }
+  if @history.undo(edit @round) { save_move(was_won) }
 }
 
 pub fn redo() {
   clear_the_table()
   was_won = @is_won
-  if @history.redo(edit @round) { save(was_won) }
+  if @history.redo(edit @round) { save_move(was_won) }
 }
 
 pub fn ask_for_hint() {
@@ -85,7 +85,8 @@ pub fn ask_for_hint() {
   if @is_won { return }
 
   hints.note(@round.puzzle.ring, :hint)
-  if @can_start_over { save(was_won: false) } else { your_nests.put_first(@round.puzzle) }
+  unfinished.note_hint(Round(@round.puzzle).division)
+  your_nests.put_first(@round.puzzle)
 }
 
 fn change_to(take next: Round) {
@@ -94,11 +95,11 @@ fn change_to(take next: Round) {
   clear_the_table()
   was_won = @is_won
   @history.record(replace(edit @round, next))
-  save(was_won)
+  save_move(was_won)
 }
 
 // A ring that's settled, or back at its start with no hint, begins afresh the next time.
-fn save(was_won: Bool) {
+fn save_move(was_won: Bool) {
   ring = @round.puzzle.ring
 
   // With no cut to spare, only a pin can change a settled board and leave it settled.

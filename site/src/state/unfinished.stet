@@ -1,7 +1,7 @@
 // The rings that have been left half played. These are saved in the browser.
 import json { Json }
 import storage
-import ../rules/division { Marker }
+import ../rules/division { Division, Marker }
 import ../rules/ring { Ring }
 
 // A hint is saved with the markers that it helped to place, so that it still costs the star.
@@ -15,5 +15,12 @@ pub live rings = @saved.value.keys().filter_map(key => Ring.from_key(key))
 pub fn attempt_at(ring: Ring) -> Attempt? { @saved.value.get(ring.key()) }
 
 pub fn keep(ring: Ring, attempt: Attempt) { @saved.change(it => it[ring.key()] = attempt) }
+
+// The saved board may be another tab's, so it stays as it is. A ring that has none comes back at its
+// start, which then has had the hint.
+pub fn note_hint(start: Division) {
+  at_start = Attempt { markers: start.markers, had_hint: false }
+  @saved.change(it => it.get_or_insert(start.ring.key(), at_start).had_hint = true)
+}
 
 pub fn forget(ring: Ring) { _ = @saved.change(it => it.swap_remove(ring.key())) }
