@@ -1,6 +1,8 @@
 // The nest that the page chooses, at its plain address or after a bad link.
+import random
 import test_tabs { BrowserTab, css, open_tab }
 import ./gestures { advice_in, gaps, owners, place_marker, win_first_nest }
+import ./rules/nests
 
 with test_tabs
 
@@ -37,4 +39,60 @@ test "a reload stays on a nest that's being replayed, and a fresh visit goes on 
   win_first_nest(tab)
   expect advice_in(tab).ends_with("★ No hints")
   expect title_in(open_tab("/")) == second_title
+}
+
+// The rest wanders through a tab's history as nests get settled, and compares it with a list.
+
+const unplayable: List<Text> = ["/", "/?penguins=3", "/?ring=rrbb", "/?ring=rrb&penguins=2"]
+
+type Action = settle_elsewhere | visit | choose | reload | back | forward
+
+const actions: List<Action> = Action.all + [:back, :back]
+
+fn store_settled(tab: BrowserTab, count: Size) {
+  standings = nests.all[..count].map(nest => "\"{nest.title}\":\"helped\"").join(",")
+  tab.store(:local, "pebble-truce-progress", "\{\"standings\":\{{standings}\}\}")
+}
+
+test "each step of a tab's history keeps its nest, whatever has been settled since" {
+  set_time_limit(120s)
+  tab = open_tab("/")
+  var rng = random.new(each(1, 2, 3))
+  var history: List<Int> = [0], at = 0, settled = 0
+  for _ in 0..40 {
+    var opened: Int? = none
+    match actions[rng.below(actions.size)] {
+      :settle_elsewhere => {
+        settled += 1
+        store_settled(tab, settled)
+      }
+      :visit => {
+        // A browser makes no new step for the address that it's already at.
+        others = unplayable.filter(other => other != tab.address())
+        tab.visit(others[rng.below(others.size)])
+        opened = settled
+      }
+      :choose => {
+        next = (history[at] + 1) % nests.all.size
+        for control in [Text("Nests"), css("#nest-{next + 1}")] { tab.press_in(control, "enter") }
+        opened = next
+      }
+      :reload => tab.reload()
+      :back => if at > 0 {
+        tab.back()
+        at -= 1
+      }
+      :forward => if at + 1 < history.size {
+        tab.forward()
+        at += 1
+      }
+    }
+
+    if opened is some(nest) {
+      history = history[..=at] + [nest]
+      at += 1
+    }
+
+    expect title_in(tab) == "Nest {history[at] + 1}: {nests.all[history[at]].title}"
+  }
 }
