@@ -75,6 +75,9 @@ It's written in Stet, whose pages are experimental. It has only been tried in Ch
   names the ring, so you can send it to a friend. A ring that takes over 8 cuts is refused. The
   browser keeps the one ring that you're building. Changing the flock shuffles it, and any change can
   be undone until a reload, or until another tab changes it.
+- At **the plain address,** or after a bad link, the page opens the first nest in dispute, or nest 1
+  if there's none. That nest's link takes the address's place, so a reload, Back and Forward keep to
+  it, and Back gains no step.
 - **On a phone,** either way up, the whole game is in sight with no scrolling, so any arc can be
   dragged to any penguin. Sideways, the penguins stand beside the ring. A tally is then a score for
   each color, where "1/3" means that the penguin has one and needs three. The ring stays put whatever

@@ -76,7 +76,7 @@ test "once the rings run out, the page says so, and the game and the list stay a
   tab = open_tab("/")
   tab.press_in(css("#arc-1"), "p")
   list_every_gentle_ring_for_four(tab)
-  expect find(tab, ["4 penguins"]) == "" and owners(tab) == "P?"
+  expect find(tab, ["4 penguins"]) == "?ring=rrrrrrbbbb&penguins=2" and owners(tab) == "P?"
   expect tab.has_text(css(".toast"), not_found)
   expect tab.texts(css("#yours p")) == ["0 of 432 settled"]
 }

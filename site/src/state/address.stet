@@ -26,14 +26,17 @@ fn opening_puzzle() -> Puzzle {
   Puzzle.solve(@opening_nest.ring) else panic("every nest can be solved")
 }
 
-task explain_bad_link {
-  restart on @letters, @flock_size
+// The chosen nest's link takes the address's place, so a reload, Back or Forward finds that nest.
+task link_to_opening_nest {
+  run while @linked_puzzle is none
 
-  if @letters is not none and @linked_puzzle is none {
+  if @letters is not none {
     toasts.show(
       "That link has no ring that can be shared in up to {max_cuts} cuts, so here’s another.",
       kind: :warning,
       duration: 10s,
     )
   }
+
+  router.replace(link_to(@opening_nest.ring))
 }

@@ -30,7 +30,7 @@ test "a truce is remembered, with a star if there was no hint, and the next visi
   win_first_nest(tab)
   expect tab.texts(css("h2")) == ["Nest 1: First Thaw"]
 
-  tab.reload()
+  tab.visit("/")
   expect tab.texts(css("h2")) == ["Nest 2: Fool’s Gold"]
   tab.click("Nests")
   first = if has_hint { "✓ Settled" } else { "★ No hints" }
@@ -100,7 +100,7 @@ test "once every nest is settled, the page opens at the first" {
   tab = open_tab("/")
   standings = nests.all.map(nest => "\"{nest.title}\":\"helped\"").join(",")
   tab.store(:local, "pebble-truce-progress", "\{\"standings\":\{{standings}\}\}")
-  tab.reload()
+  tab.visit("/")
   expect tab.texts(css("h2")) == ["Nest 1: First Thaw"]
   expect standings_in(tab) == List.filled(12, Text("✓ Settled"))
 }
@@ -113,7 +113,7 @@ test "the page can still be played if its saved progress is damaged, or there's 
     tab.set_storage_full(true)
   }
 
-  tab.reload()
+  tab.visit("/")
   win_first_nest(tab)
   expect tab.texts(css("#advice")) == ["Truce! Everyone has 3 red and 2 blue. ★ No hints"]
 }
