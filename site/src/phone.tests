@@ -1,7 +1,9 @@
 // The whole game has to be in sight on a phone, either way up.
 import random
-import test_tabs { BoundingBox, BrowserTab, css, open_blank_tab }
-import ./gestures { arc_tag, follow_hint, gaps, is_settled, knob, owners, pins }
+import test_tabs { BoundingBox, BrowserTab, css, open_blank_tab, wait }
+import ./gestures {
+  advice_in, arc_tag, follow_hint, gaps, is_settled, knob, owners, pins, win_first_nest,
+}
 import ./rules/nests
 import ./rules/ring { Color, Penguin, max_pebbles }
 
@@ -266,4 +268,49 @@ test "Pin and Unpin fit beside the longest advice and the widest buttons, on pho
     tab.resize(width, height)
     expect_fits(tab, Screen { width, height }, 4)
   }
+}
+
+// The page's own notices are toasts, and Stet's are in #notices.
+const notice = ".toast, #notices > *"
+
+// Expects a notice that's over nothing but the heading, on a page that doesn't scroll.
+fn expect_notice_off_the_game(tab: BrowserTab, screen: Screen) {
+  window = window_of(screen)
+  expect is_inside(tab.bounding_box(css("html")), window)
+  expect not tab.overflows_horizontally(css("html, {notice}"))
+  above_game = BoundingBox { ..window, height: tab.bounding_box(css("main")).y }
+  expect_apart(tab, notice, above_game)
+}
+
+test "a bad link's notice leaves the advice in sight, and Hint and Next nest to be pressed" {
+  set_time_limit(120s)
+  screen = each(upright, sideways)
+  tab = open_on(screen, "rrb", 2)
+  expect_notice_off_the_game(tab, screen)
+  tab.tap("Hint")
+  expect advice_in(tab).starts_with("Hint: ")
+
+  win_first_nest(tab)
+  expect_notice_off_the_game(tab, screen)
+  tab.tap("Next nest")
+  expect tab.texts(css("h2")) == ["Nest 2: Fool’s Gold"]
+}
+
+test "the notice of a failed save leaves the whole game in sight, and the ring where it was" {
+  set_time_limit(120s)
+  screen = each(upright, sideways)
+  tab = open_on(screen, "rrbbygk".repeat(4), 4)
+  board = expect_in_sight(tab, screen, 4)
+  tab.set_storage_full(true)
+  drag_arc(tab, 1, :pip)
+  for words in ["This browser couldn’t save Your nests.", "Your changes couldn't be saved"] {
+    expect tab.has_text(css(notice), words)
+    expect_notice_off_the_game(tab, screen)
+    expect expect_in_sight(tab, screen, 4) == board
+    wait(1m)
+  }
+
+  tab.tap("Undo")
+  tab.tap("Hint")
+  expect owners(tab) == "????" and advice_in(tab).starts_with("Hint: ")
 }
