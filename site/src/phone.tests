@@ -6,6 +6,7 @@ import ./gestures {
 }
 import ./rules/nests
 import ./rules/ring { Color, Penguin, max_pebbles }
+import ./scarce { list_every_gentle_ring_for_four }
 
 with test_tabs
 
@@ -313,4 +314,31 @@ test "the notice of a failed save leaves the whole game in sight, and the ring w
   tab.tap("Undo")
   tab.tap("Hint")
   expect owners(tab) == "????" and advice_in(tab).starts_with("Hint: ")
+}
+
+test "with every kind of notice at once, each is announced, read and dismissed, off the game" {
+  set_time_limit(120s)
+  tab = open_on(upright, "rrb", 2)
+  list_every_gentle_ring_for_four(tab)
+  tab.set_storage_full(true)
+  for control in ["Nests", "4 penguins", "Find a nest", "2 penguins", "Find a nest"] {
+    tab.press_in(control, "enter")
+  }
+
+  var seen = Set<Text>()
+  while tab.is_visible(css(notice)) {
+    for (width, height) in other_sizes + [(844, 390), (375, 667)] {
+      tab.resize(width, height)
+      expect_notice_off_the_game(tab, Screen { width, height })
+      expect_apart(tab, ":is({notice}) > *", tab.bounding_box(css(notice)))
+      expect_fits(tab, Screen { width, height }, 2)
+    }
+
+    expect tab.is_visible(css("[aria-live] > .toast, #notices > [role=alert]"))
+    seen.add(tab.texts(css(notice)).join(""))
+    tab.tap(css(":is({notice}) button"))
+    wait(1s)
+  }
+
+  expect seen.size == 4
 }
