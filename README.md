@@ -84,6 +84,10 @@ It's written in Stet, whose pages are experimental. It has only been tried in Ch
   is said, and turning the phone keeps the game. At 375 by 667 and 844 by 390, the ring is at least
   260 pixels across and no words are under 12. On a smaller screen, it's the ring that shrinks.
   Dialogs may scroll, and a tablet may have to.
+- On a phone, a **notice** may cover the heading and its four buttons, and nothing else of the game.
+  It doesn't move the ring or make the page scroll. It can be dismissed, and a screen reader
+  announces it. One shows at a time: the newest first, except that "Your changes couldn't be saved"
+  waits for the others to go, and then stays until it's dismissed or a save works.
 
 ## The rules that it keeps
 

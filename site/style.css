@@ -22,3 +22,30 @@ body {
 .owner-mabel { --scarf: #d63a8c }
 .owner-gus { --scarf: #c9610a }
 .owner-tilly { --scarf: #8455dd }
+
+/* On a phone, a notice has only the heading's top row to stand in, so they take turns. The newest
+   toast is first. Stet's own, in #notices, are last, since they stay until they're dismissed. */
+@media (width <= 600px) or (height <= 500px) {
+  .toast:has(~ .toast), :root:has(.toast) #notices, #notices > :not(:last-child) { display: none }
+
+  /* Stet would make room for its own at the foot of the page. */
+  body { padding-bottom: 0 }
+
+  .toasts, #notices { width: fit-content; max-width: calc(100vw - 12px); margin: 0; padding: 0 }
+  .toasts { --toasts-inset: 2px auto auto 6px }
+  #notices { inset: 2px auto auto 6px }
+
+  /* A toast would otherwise rise into place, from over the ring. */
+  .toast, #notices > * {
+    gap: 4px;
+    width: auto;
+    min-height: 2.125rem;
+    margin: 0;
+    padding: 0 0 0 10px;
+    font-size: 0.8rem;
+    line-height: 1.2;
+    animation: none;
+  }
+
+  :is(.toast, #notices) button { flex: none; align-self: stretch; width: auto; height: auto; padding: 0 12px }
+}
