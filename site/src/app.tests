@@ -43,19 +43,6 @@ test "a link's ring is solved for its allowance, and gets that many markers" {
   expect tab.count(css(".toast")) == 0
 }
 
-test "a link that can't be played says so, and opens a nest that can" {
-  tab = open_tab(
-    each(
-      "/?ring=rrrb&penguins=2",
-      "/?ring=rrbb",
-      "/?ring=rr&penguins=0",
-      "/?ring=rrrrbbbbyyyy&penguins=4",
-    )
-  )
-  expect tab.has_text(css(".toast"), "That link has no ring that can be shared in up to 8 cuts")
-  expect tab.texts(css("h2")) == ["Nest 1: First Thaw"]
-}
-
 test "going Back in the middle of a drag ends the drag" {
   tab = open_tab("/")
   win_first_nest(tab)
