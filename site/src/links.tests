@@ -1,4 +1,5 @@
 // What the page says of a link that can't be played.
+import random
 import test_tabs { css, open_tab }
 
 with test_tabs
@@ -34,4 +35,47 @@ test "a link that can't be played says why, and opens a nest that can" {
 test "an address with no ring in it gets no notice" {
   tab = open_tab(each("/", "/?penguins=3"))
   expect tab.count(css(".toast")) == 0 and tab.texts(css("h2")) == ["Nest 1: First Thaw"]
+}
+
+// The rest makes links with any mix of faults, and judges each by what went into it.
+
+// It has a run of each color, so each run has to be cut into a piece for every penguin.
+data Link { runs: List<Int>, stray: Text, flock_size: Int }
+
+fn Link.address(self) -> Text {
+  letters = List.filled_by(@runs.size, at => "rbygk"[at..at + 1].repeat(@runs[at])).join("")
+  "/?ring={letters}{@stray}&penguins={@flock_size}"
+}
+
+fn Link.notices(self) -> List<Text> {
+  if @stray != "" or not (1 <= @runs.sum() <= 30 and 2 <= @flock_size <= 4) { return [damaged] }
+  if @runs.any(run => run % @flock_size != 0) { return [uneven] }
+  if @runs.size * (@flock_size - 1) > 8 { [too_many_cuts] } else { [] }
+}
+
+fn random_link(edit rng: random.Rng) -> Link {
+  flock_size = [1, 2, 2, 3, 3, 4, 4, 5][rng.below(8)]
+  var runs = List<Int>()
+  for _ in 0..rng.below(6) { runs.push(flock_size * rng.between(1, 2)) }
+  if rng.below(3) == 0 and not runs.is_empty() { runs[0] += [-1, 1][rng.below(2)] }
+  Link {
+    runs,
+    flock_size,
+    stray: if rng.below(6) == 0 { ["x", "R", "%C3%A9"][rng.below(3)] } else { "" },
+  }
+}
+
+test "any link gets the first notice that fits it, or opens with none" {
+  set_time_limit(120s)
+  tab = open_tab("/")
+  var rng = random.new(each(1, 2)), outcomes = Set<List<Text>>()
+  for _ in 0..40 {
+    link = random_link(edit rng)
+    tab.visit(link.address())
+    expect tab.texts(css(".toast span")) == link.notices()
+    expect (tab.address() == link.address()) == link.notices().is_empty()
+    outcomes.add(link.notices())
+  }
+
+  expect outcomes.size == 4
 }
