@@ -78,6 +78,12 @@ It's written in Stet, whose pages are experimental. It has only been tried in Ch
 - At **the plain address,** or after a bad link, the page opens the first nest in dispute, or nest 1
   if there's none. That nest's link takes the address's place, so a reload, Back and Forward keep to
   it, and Back gains no step.
+- **A bad link** gets the first of these notices that fits, and each ends ", so here's another nest."
+  An address with no `ring` in it gets none.
+  - "That link is damaged", unless it gives 1 to 30 pebbles in the letters r, b, y, g and k, and 2
+    to 4 penguins.
+  - "That ring can't be shared equally", if some color doesn't go evenly into the flock.
+  - "That ring takes over 8 cuts".
 - **On a phone,** either way up, the whole game is in sight with no scrolling, so any arc can be
   dragged to any penguin. Sideways, the penguins stand beside the ring. A tally is then a score for
   each color, where "1/3" means that the penguin has one and needs three. The ring stays put whatever
@@ -117,6 +123,7 @@ what they do to the board and its pins.
 | A grade is exact | It comes of counting all the placings that work, each once, against all the placings that there are. | grade.stet, puzzle.stet |
 | A found ring is what was asked for, and new | It has the flock and the grade, at least 12 pebbles and 2 colors, and markers that don't start in a placing that works. It isn't one of the twelve, or of the listed rings that the search is given, however turned, flipped and recolored. Those rules are checked on every shuffle, and it's the check that's proved. That a ring is ever found is only tested. | exploring.stet, repeat.stet |
 | Your nests loses no ring and no star | Each ring that's been saved is listed once, with the best standing that's saved for it, and the latest is first. That rings and stars get saved, and stay saved, is only tested. Nothing is proved of keeping the twelve's stars. | listing.stet |
+| A bad link is refused for its first fault | Given a link's pebbles and its number of penguins, it's called damaged, uneven or over 8 cuts exactly when that's the first that fits, and otherwise opens just that ring. Reading its letters and its number, and the notice's words, are only tested. | link.stet |
 | The rules never panic | Nor do they overflow, so long as they're given a marker, an arc or a gap that exists. That much is checked on every call. | `must not panic`, in each file but nests.stet |
 
 The twelve nests are read and graded as the page is built, so a bad one stops the build.

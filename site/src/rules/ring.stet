@@ -49,12 +49,17 @@ pub fn Ring.from_pebbles(pebbles: [Color], flock_size: FlockSize) -> Ring? {
 
 // Reads a ring such as "rrbrbbrb".
 pub fn Ring.parse(letters: Str, flock_size: FlockSize) -> Ring? {
+  Ring.from_pebbles(try pebbles_in(letters), flock_size)
+}
+
+// It's none if any letter isn't a color's.
+pub fn pebbles_in(letters: Str) -> List<Color>? {
   var pebbles = List<Color>()
   for letter in letters.chars {
     pebbles.push(try Color.all.first_where(color => color.letter == letter))
   }
 
-  Ring.from_pebbles(pebbles, flock_size)
+  pebbles
 }
 
 pub fn Ring.letters(self) -> Text { @pebbles.map(color => "{color.letter}").join("") }
