@@ -92,8 +92,9 @@ It's written in Stet, whose pages are experimental. It has only been tried in Ch
   Dialogs may scroll, and a tablet may have to.
 - On a phone, a **notice** may cover the heading and its four buttons, and nothing else of the game.
   It doesn't move the ring or make the page scroll. It can be dismissed, and a screen reader
-  announces it. One shows at a time: the newest first, except that "Your changes couldn't be saved"
-  waits for the others to go, and then stays until it's dismissed or a save works.
+  announces it. One shows at a time. A newer one takes an older one's place, which comes back if its
+  time isn't up. "Your changes couldn't be saved" waits for the others to go, and then stays until
+  it's dismissed or the changes are saved.
 
 ## The rules that it keeps
 
@@ -103,7 +104,8 @@ number of cuts. A step is moving a marker, giving an arc, pinning or unpinning.
 
 The proofs stop at the edge of rules/. That the page tells the rules what the player did, shows their
 answers and saves them is only tested. So are Undo, Redo, Start over, reloads and second tabs, and
-what they do to the board and its pins.
+what they do to the board and its pins. The compiler does check, by the claims in app.stet, that only
+the code for a move calls the two functions that replace and erase a ring's saved board.
 
 | Rule | What's proved | Where |
 |-|-|-|
@@ -143,6 +145,10 @@ These are only tested:
   the keyboard, in five colors, are compared with a model after each action, pins, undo and redo too.
 - That a truce earns the star just if its try had no hint. Random games in two tabs, with reloads,
   Undo and Start over, are compared with a model.
+- That a ring comes back with the board of its last move. Two tabs are left in each pair of three
+  states, and the older one then presses Hint, begins a new try, opens nests and reloads.
+- That a reload, Back and Forward keep to the nest that the page chose. Random walks through a tab's
+  history are compared with a list.
 - That Your nests has the right rings, order and standings in every tab. Random play and finds in two
   tabs are compared with a model. So that tabs can't overwrite each other, each ring is saved under
   keys of its own. The twelve's standings share one key, so two truces there within a few
@@ -153,6 +159,9 @@ These are only tested:
 - That the game fits a phone. The most crowded rings and some random ones are played to a truce at
   both sizes, and measured at each step, in the fonts that Chromium has. The size of the words on
   the ring is tested, but that of the others was only measured by hand. No real phone has been tried.
+- That notices keep off the game on a phone. A bad link's, Explore's and both of a failed save are
+  raised at once, and each is measured at nine sizes. Blocked storage was only tried by hand. They're
+  marked for a screen reader to announce, but none has been tried.
 - All else that the page draws and says, its gestures, links and what it saves.
 - Which noise a step makes, and that none starts while the sound is off.
 - Which move a hint picks where several leave as many arcs right, and that the hints move each

@@ -16,8 +16,8 @@ pub fn attempt_at(ring: Ring) -> Attempt? { @saved.value.get(ring.key()) }
 
 pub fn keep(ring: Ring, attempt: Attempt) { @saved.change(it => it[ring.key()] = attempt) }
 
-// The saved board may be another tab's, so it stays as it is. A ring that has none comes back at its
-// start, which then has had the hint.
+// The saved board may be another tab's, so it stays as it is. If there's none, the hint is saved
+// with the start, so that a reload doesn't take it from this try.
 pub fn note_hint(start: Division) {
   at_start = Attempt { markers: start.markers, had_hint: false }
   @saved.change(it => it.get_or_insert(start.ring.key(), at_start).had_hint = true)
