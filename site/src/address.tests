@@ -41,6 +41,17 @@ test "a reload stays on a nest that's being replayed, and a fresh visit goes on 
   expect title_in(open_tab("/")) == second_title
 }
 
+test "a ring's link keeps its other parameters, and the plain address loses them" {
+  link = "/?penguins=2&from=mail&ring=rrbb"
+  tab = open_tab(link)
+  expect title_in(tab) == "A Gentle Nest" and tab.count(css(".toast")) == 0
+  expect tab.address() == link
+
+  tab.visit("/?from=mail#top")
+  expect title_in(tab) == first_title and tab.count(css(".toast")) == 0
+  expect tab.address() == "/?ring=rrrrrrbbbb&penguins=2"
+}
+
 // The rest wanders through a tab's history as nests get settled, and compares it with a list.
 
 const unplayable: List<Text> = ["/", "/?penguins=3", "/?ring=rrbb", "/?ring=rrb&penguins=2"]

@@ -1,5 +1,8 @@
 import test_tabs { css, open_tab }
-import ./gestures { arc_tag, gaps, owners, pull_marker, win_first_nest }
+import ./gestures {
+  advice_in, arc_tag, gaps, give_arc, open_nest, owners, pins, pull_marker, win_first_nest,
+  your_nests_in,
+}
 
 with test_tabs
 
@@ -67,6 +70,31 @@ test "the largest nest fits a phone, where a finger can give away an arc" {
   tab.finger_move(css("#penguin-tilly"), 40.0, 100.0)
   tab.finger_up()
   expect owners(tab) == "T??????"
+}
+
+test "a browser's saved standings, hints, boards and nests all still open" {
+  set_time_limit(120s)
+  tab = open_tab("/")
+  tab.store(:local, "pebble-truce-progress", `{"standings":{"First Thaw":"helped"}}`)
+  tab.store(:local, "pebble-truce-hints", `{"rrrrrrbbbb/2":"played_on"}`)
+  tab.store(
+    :local,
+    "pebble-truce-unfinished",
+    `{"rrrrrrbbbb/2":{"markers":[{"gap":8,"owner":"pip"},{"gap":3}],"had_hint":true,"pinned_gaps":[3]}}`,
+  )
+  tab.store(:local, "pebble-truce-yours/rrbb/2/unaided", `{"turn":1,"grade":"gentle"}`)
+  tab.visit("/")
+  expect tab.texts(css("h2")) == ["Nest 2: Fool’s Gold"]
+  expect your_nests_in(tab) == ["?ring=rrbb&penguins=2 2 penguins · Gentle ★ No hints"]
+
+  open_nest(tab, 1)
+  expect (gaps(tab), owners(tab), pins(tab)) == ([8, 3], "P?", ["2"])
+  give_arc(tab, 2, "Mabel")
+  expect advice_in(tab) == "Truce! Everyone has 3 red and 2 blue."
+
+  tab.click("Start over")
+  win_first_nest(tab)
+  expect advice_in(tab) == "Truce! Everyone has 3 red and 2 blue. ★ No hints"
 }
 
 test "nothing that's pressed at random breaks the page" {

@@ -1,6 +1,7 @@
 // What the page says of a link that can't be played.
 import random
 import test_tabs { css, open_tab }
+import ./gestures { gaps, give_arc, owners, pins, place_marker }
 
 with test_tabs
 
@@ -30,6 +31,18 @@ test "a link that can't be played says why, and opens a nest that can" {
 
   tab.reload()
   expect tab.count(css(".toast")) == 0
+}
+
+test "the nest that opens after a bad link is as it was left, with nothing to undo" {
+  tab = open_tab("/?ring=rrrrrrbbbb&penguins=2")
+  place_marker(tab, 2, 5)
+  tab.press_in("Marker 2", "p")
+  give_arc(tab, 1, "Pip")
+
+  tab.visit("/?ring=RRBB&penguins=2")
+  expect tab.texts(css(".toast span")) == [damaged]
+  expect tab.texts(css("h2")) == ["Nest 1: First Thaw"]
+  expect (gaps(tab), owners(tab), pins(tab)) == ([0, 5], "P?", ["2"]) and tab.is_disabled("Undo")
 }
 
 test "an address with no ring in it gets no notice" {

@@ -2,7 +2,8 @@
 import random
 import test_tabs { BrowserTab, css, open_tab }
 import ./gestures {
-  gaps, give_arc, is_settled, open_nest, owners, pins, place_marker, standings_in, win_first_nest,
+  advice_in, gaps, give_arc, is_settled, open_nest, owners, pins, place_marker, standings_in,
+  win_first_nest,
 }
 
 with test_tabs
@@ -10,6 +11,7 @@ with test_tabs
 const first_nest = "/?ring=rrrrrrbbbb&penguins=2"
 const settled = "✓ Settled"
 const starred = "★ No hints"
+const truce = "Truce! Everyone has 3 red and 2 blue."
 
 test "a hint before any move still counts after a reload, or a look at another nest" {
   tab = open_tab(first_nest)
@@ -173,6 +175,15 @@ test "a hint that was saved only with its half-played ring still counts, after S
   expect standings_in(tab)[0] == settled
 }
 
+test "a saved board that doesn't fit its ring is dropped, and its hint with it" {
+  tab = open_tab(first_nest)
+  attempt = `{"markers":[{"gap":10},{"gap":3}],"had_hint":true}`
+  tab.store(:local, "pebble-truce-unfinished", "\{\"rrrrrrbbbb/2\":{attempt}\}")
+  tab.reload()
+  win_first_nest(tab)
+  expect advice_in(tab) == "{truce} {starred}"
+}
+
 test "a hint outlasts a look at another nest, even if there's no room to save it" {
   tab = open_tab(first_nest)
   tab.set_storage_full(true)
@@ -207,6 +218,35 @@ test "the truce's advice has the star just if that try had no hint, whatever was
   }
 }
 
+test "a tab that's opened while a hint counts keeps it, though the other tab then earns the star" {
+  set_time_limit(120s)
+  first = open_tab(first_nest)
+  first.click("Hint")
+  second = open_tab(first_nest)
+  win_first_nest(first)
+  expect advice_in(first) == truce
+
+  first.click("Start over")
+  win_first_nest(first)
+  expect advice_in(first) == "{truce} {starred}"
+
+  win_first_nest(second)
+  expect advice_in(second) == truce and standings_in(second)[0] == starred
+}
+
+test "choosing the nest that's on the table doesn't begin it again, so its hint still counts" {
+  set_time_limit(120s)
+  tab = open_tab(first_nest)
+  tab.click("Hint")
+  win_first_nest(tab)
+  open_nest(tab, 1)
+  expect tab.count(css("dialog")) == 0 and advice_in(tab) == truce and tab.is_enabled("Undo")
+
+  tab.click("Undo")
+  give_arc(tab, 2, "Mabel")
+  expect advice_in(tab) == truce
+}
+
 // The rest plays the first nest at random in two tabs, and judges each truce by a plain model.
 
 type Happening = hint | truce | new_try
@@ -222,8 +262,8 @@ data Model {
 // A hint counts until the ring has been settled and then begun again.
 fn Model.has_hint_counting(self) -> Bool {
   hint = @log.find_last_where(it => it == :hint) else return false
-  truce = @log[hint..].find(:truce) else return true
-  not @log[hint + truce..].has(:new_try)
+  until_truce = @log[hint..].find(:truce) else return true
+  not @log[hint + until_truce..].has(:new_try)
 }
 
 fn is_at_start(tab: BrowserTab) -> Bool { (gaps(tab), owners(tab)) == ([0, 3], "??") }

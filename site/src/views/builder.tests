@@ -1,5 +1,6 @@
 import random
 import test_tabs { BrowserTab, css, open_tab }
+import ../gestures { your_nests_in }
 
 with test_tabs
 
@@ -37,6 +38,18 @@ test "a swap that's half done is forgotten when the ring changes" {
   tab.click("Fewer red")
   tab.click("Pebble 1, red")
   expect tab.attribute("Pebble 1, red", "aria-pressed") == "true"
+}
+
+test "the same flock, or a swap within a color, changes nothing, and playing a ring lists nothing" {
+  tab = open_tab("/")
+  for control in ["Build", "2 penguins", "Pebble 1, red"] { tab.click(control) }
+  expect tab.count(css(".preview [aria-pressed=true]")) == 1
+  tab.click("Pebble 2, red")
+  expect tab.count(css(".preview [aria-pressed=true]")) == 0 and tab.is_disabled("Undo the change")
+  expect tab.texts(css(".preview b")) == ["2 cuts", "Gentle"]
+
+  tab.click("Play this ring")
+  expect tab.address() == "/?ring=rrrbbrbyyrbyrbbyrr&penguins=2" and your_nests_in(tab) == []
 }
 
 test "Shuffle changes the order, and keeps the shares" {

@@ -50,6 +50,20 @@ test "the hints settle the hardest nest" {
   expect tab.count(css(".slot.filled")) == 28 and tab.count(css(".marker")) == 7
 }
 
+test "the keyboard alone takes an arc back to the egg, and follows a hint to its gap" {
+  tab = open_tab("/")
+  tab.press_in(css("#arc-1"), "p")
+  tab.press("space")
+  expect owners(tab) == "P?"
+  expect advice_in(tab) == "Give this arc to a penguin, or to the egg to leave it in the nest."
+  tab.press_in(css("#egg"), "enter")
+  expect owners(tab) == "??"
+
+  tab.press_in("Hint", "enter")
+  tab.press_in(css(".hinted-gap"), "space")
+  expect gaps(tab) == [8, 3] and tab.is_focused("Marker 1")
+}
+
 test "a marker that's held goes where it's sent, even to a gap that glows for another" {
   tab = open_tab("/")
   tab.click("Hint")

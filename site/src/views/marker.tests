@@ -1,5 +1,5 @@
 import test_tabs { css, open_tab, wait }
-import ../gestures { gaps, knob, place_marker, pull_marker }
+import ../gestures { advice_in, gaps, give_arc, knob, place_marker, pull_marker, your_nests_in }
 
 with test_tabs
 
@@ -69,4 +69,22 @@ test "a second finger doesn't take over a drag" {
   tab.finger_up(finger: 2)
   tab.finger_up()
   expect gaps(tab) == [5, 3] and tab.count(css(".held")) == 0
+}
+
+test "on a ring with no free gap, no key or drag is a move, and a hint only gives out arcs" {
+  tab = open_tab("/?ring=rr&penguins=2")
+  for key in ["right", "left"] {
+    tab.press_in("Marker 1", key)
+    expect gaps(tab) == [0, 1]
+  }
+
+  pull_marker(tab, 1, 0.0, 250.0)
+  expect tab.count(css(".marker.held")) == 1
+  tab.pointer_up()
+  expect gaps(tab) == [0, 1] and tab.is_disabled("Undo") and tab.is_disabled("Start over")
+  expect your_nests_in(tab) == []
+
+  give_arc(tab, 1, "Pip")
+  tab.click("Hint")
+  expect advice_in(tab) == "Hint: your cuts will work. Give the arc after marker 2 to Mabel."
 }
