@@ -62,7 +62,7 @@ pub fn list_colors(count_of: fn(Color) -> Int) -> Text {
 
 // The penguin who speaks up after a step: whoever was given the arc, or else one whose mood
 // changed.
-pub fn speaker(before: Round, step: Step) -> Penguin? {
+pub fn who_speaks(before: Round, step: Step) -> Penguin? {
   require before.allows(step)
 
   if step is :give(_, some(owner)) { return owner }

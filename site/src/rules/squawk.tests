@@ -20,7 +20,7 @@ test "a penguin with its share is content, whatever the others have" {
 test "a penguin speaks up when it's given an arc, or when a move changes its mood" {
   // Mabel has the first three pebbles, and then all but the last.
   round = Round(puzzle_of("rrrrrrbbbb", 2)).after(:give(0, :mabel))
-  expect speaker(round, :move(1, 9)) == :mabel
-  expect speaker(round, :move(1, 4)) is none
-  expect speaker(round, :give(1, :pip)) == :pip
+  expect who_speaks(round, :move(1, 9)) == :mabel
+  expect who_speaks(round, :move(1, 4)) is none
+  expect who_speaks(round, :give(1, :pip)) == :pip
 }

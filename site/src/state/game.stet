@@ -2,9 +2,7 @@
 import extra/undo { History }
 import ../rules/fairness { is_fair }
 import ../rules/hint { hint_for }
-import ../rules/ring { Penguin }
 import ../rules/round { Round, Step }
-import ../rules/squawk { mood_of, speaker }
 import ../rules/star { Standing }
 import ./address
 import ./hand
@@ -46,9 +44,9 @@ fn wanted_round() -> (Round, Bool) {
 }
 
 pub fn play(step: Step) {
-  penguin = speaker(@round, step)
-  change_to(@round.after(step))
-  if step is :pin(_) | :unpin(_) { sound.clack() } else { make_noise(penguin) }
+  before = @round
+  change_to(before.after(step))
+  sound.play_step(before, step, @round)
 }
 
 pub fn toggle_pin(marker: Size) {
@@ -123,15 +121,4 @@ fn standing() -> Standing {
 fn clear_the_table() {
   hand.let_go()
   @wants_hint = false
-}
-
-fn make_noise(speaking: Penguin?) {
-  if @is_won { return sound.fanfare() }
-
-  penguin = speaking else return sound.clack()
-  match mood_of(@round.division, penguin) {
-    :short => sound.squawk(penguin)
-    :overloaded => sound.clack()
-    :content => sound.chirp(penguin)
-  }
 }
