@@ -15,8 +15,8 @@ import ./views/heading { Heading }
 const config = site.Config { base: "./" }
 
 // Only a move replaces or erases the board that a ring comes back with.
-claim never uses unfinished.keep except [game.change_to, game.undo, game.redo]
-claim never uses unfinished.forget except [game.change_to, game.undo, game.redo]
+claim never uses unfinished.keep except [game.make_move]
+claim never uses unfinished.forget except [game.make_move]
 
 with Speaker = BrowserSpeaker {}
 

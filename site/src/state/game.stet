@@ -1,18 +1,20 @@
-// The round that's being played.
+// The round that's on the table, and what the player can do to it.
 import extra/undo { History }
 import ../rules/fairness { is_fair }
 import ../rules/hint { hint_for }
 import ../rules/round { Round, Step }
-import ../rules/star { Standing }
+import ../rules/star { Event }
 import ./address
 import ./hand
 import ./hints
-import ./progress
+import ./saving
 import ./sound
 import ./unfinished
-import ./your_nests
 
-pub var round = wanted_round().0
+// Whatever changes the board within a try.
+type Move = to(Round) | undo | redo
+
+pub var round = unfinished.resume(Round(address.wanted_puzzle))
 
 var history = History<Round>.new()
 var wants_hint = false
@@ -28,19 +30,8 @@ pub live hinted: Step? = if @wants_hint { hint_for(@round)?.step } else { none }
 task follow_address {
   restart on address.wanted_puzzle.ring
 
-  clear_the_table()
-  @history.clear()
-  (resumed, had_hint) = wanted_round()
-  @round = resumed
-  hints.note(@round.puzzle.ring, :open(had_hint))
-}
-
-// The address's ring as it was left, and whether it had had a hint.
-fn wanted_round() -> (Round, Bool) {
   start = Round(address.wanted_puzzle)
-  attempt = unfinished.attempt_at(start.puzzle.ring) else return (start, false)
-  resumed = start.with_markers(attempt.markers) else return (start, false)
-  (resumed.with_pins(attempt.pinned_gaps), attempt.had_hint)
+  begin(unfinished.resume(start), :open(unfinished.had_hint(start)))
 }
 
 pub fn play(step: Step) {
@@ -57,65 +48,41 @@ pub fn toggle_pin(marker: Size) {
 // since. Until then it's a move like any other.
 pub fn start_over() {
   start = Round(@round.puzzle)
-  if not @is_won { return change_to(start) }
-
-  clear_the_table()
-  @history.clear()
-  @round = start
-  hints.note(@round.puzzle.ring, :start_over_settled)
+  if @is_won { begin(start, :start_over_settled) } else { change_to(start) }
 }
 
-pub fn undo() {
-  clear_the_table()
-  was_won = @is_won
-  if @history.undo(edit @round) { save_move(was_won) }
-}
+pub fn undo() { make_move(:undo) }
 
-pub fn redo() {
-  clear_the_table()
-  was_won = @is_won
-  if @history.redo(edit @round) { save_move(was_won) }
-}
+pub fn redo() { make_move(:redo) }
 
 pub fn ask_for_hint() {
   hand.let_go()
   @wants_hint = true
-  if @is_won { return }
+  if not @is_won { saving.save_hint(@round) }
+}
 
-  hints.note(@round.puzzle.ring, :hint)
-  unfinished.note_hint(Round(@round.puzzle).division)
-  your_nests.put_first(@round.puzzle)
+// Puts a round on the table, with nothing to undo or redo. This isn't a move.
+fn begin(take next: Round, cause: Event) {
+  clear_the_table()
+  @history.clear()
+  @round = next
+  hints.note(@round.puzzle.ring, cause)
 }
 
 fn change_to(take next: Round) {
-  if next.has_board_of(@round) { return hand.let_go() }
+  if next.has_board_of(@round) { hand.let_go() } else { make_move(:to(next)) }
+}
 
+fn make_move(take move: Move) {
   clear_the_table()
   was_won = @is_won
-  @history.record(replace(edit @round, next))
-  save_move(was_won)
-}
+  match take move {
+    :to(next) => @history.record(replace(edit @round, next))
+    :undo => if not @history.undo(edit @round) { return }
+    :redo => if not @history.redo(edit @round) { return }
+  }
 
-// A ring that's settled, or back at its start with no hint, begins afresh the next time.
-fn save_move(was_won: Bool) {
-  ring = @round.puzzle.ring
-
-  // With no cut to spare, only a pin can change a settled board and leave it settled.
-  hints.note(ring, if was_won and @is_won { :pin_settled } else { :move(@is_won) })
-  if @is_won { progress.record_truce(ring, hints.had_hint) }
-  your_nests.put_first(@round.puzzle, standing())
-  if @is_won or not (@can_start_over or hints.had_hint) { return unfinished.forget(ring) }
-  unfinished.keep(ring, unfinished.Attempt {
-    markers: @round.division.markers,
-    had_hint: hints.had_hint,
-    pinned_gaps: @round.pins.keys(),
-  })
-}
-
-// What this try has earned so far.
-fn standing() -> Standing {
-  if not @is_won { return :disputed }
-  if hints.had_hint { :helped } else { :unaided }
+  saving.save_move(@round, was_won, is_at_start: not @can_start_over)
 }
 
 fn clear_the_table() {

@@ -3,18 +3,36 @@ import json { Json }
 import storage
 import ../rules/division { Division, Marker }
 import ../rules/ring { Ring }
+import ../rules/round { Round }
 
 // A hint is saved with the markers that it helped to place, so that it still costs the star.
-pub data Attempt { markers: List<Marker>, had_hint: Bool, pinned_gaps: List<Size> = [] }
+data Attempt { markers: List<Marker>, had_hint: Bool, pinned_gaps: List<Size> = [] }
 Attempt is Json
 
 live saved = storage.slot("pebble-truce-unfinished", Map<Text, Attempt>())
 
 pub live rings = @saved.value.keys().filter_map(key => Ring.from_key(key))
 
-pub fn attempt_at(ring: Ring) -> Attempt? { @saved.value.get(ring.key()) }
+// The round as it was left, or its start if there's no board to come back to.
+pub fn resume(start: Round) -> Round { saved_round(start) else start }
 
-pub fn keep(ring: Ring, attempt: Attempt) { @saved.change(it => it[ring.key()] = attempt) }
+// Whether a hint counted against the board that `resume` gives.
+pub fn had_hint(start: Round) -> Bool {
+  saved_round(start) is not none and attempt_at(start.puzzle.ring)?.had_hint == true
+}
+
+// It's none unless the saved markers fit the ring and its allowance.
+fn saved_round(start: Round) -> Round? {
+  attempt = try attempt_at(start.puzzle.ring)
+  start.with_markers(attempt.markers)?.with_pins(attempt.pinned_gaps)
+}
+
+fn attempt_at(ring: Ring) -> Attempt? { @saved.value.get(ring.key()) }
+
+pub fn keep(round: Round, had_hint: Bool) {
+  attempt = Attempt { markers: round.division.markers, had_hint, pinned_gaps: round.pins.keys() }
+  @saved.change(it => it[round.puzzle.ring.key()] = attempt)
+}
 
 // The saved board may be another tab's, so it stays as it is. If there's none, the hint is saved
 // with the start, so that a reload doesn't take it from this try.
