@@ -4,7 +4,7 @@ must not panic
 
 import ./grade { Grade }
 import ./ring { Ring }
-import ./star { Standing }
+import ./star { Standing, better_of }
 
 // Each find, move or hint has a later turn than those before it. The grade is none until it's
 // known.
@@ -50,7 +50,7 @@ pub fn entries_from(notes: [Note]) -> List<Note> {
 fn merged(entry: Note, note: Note) -> Note {
   Note {
     ring: note.ring,
-    standing: if Int(note.standing) > Int(entry.standing) { note.standing } else { entry.standing },
+    standing: better_of(entry.standing, note.standing),
     turn: max(entry.turn, note.turn),
     grade: if entry.grade is none { note.grade } else { entry.grade },
   }

@@ -12,6 +12,24 @@ pub table Standing | label: Str {
 
 Standing is Json
 
+// What a try has earned so far.
+pub fn earned(is_won: Bool, had_hint: Bool) -> Standing {
+  claim (result == :disputed) == not is_won
+  claim (result == :unaided) == (is_won and not had_hint)
+
+  if not is_won { return :disputed }
+  if had_hint { :helped } else { :unaided }
+}
+
+// A ring keeps the best standing that it has had.
+pub fn better_of(a: Standing, b: Standing) -> Standing {
+  // No later try takes away a star or a truce, and neither comes from nowhere.
+  claim (result == :unaided) == (a == :unaided or b == :unaided)
+  claim (result == :disputed) == (a == :disputed and b == :disputed)
+
+  if Int(b) > Int(a) { b } else { a }
+}
+
 // What has become of the last hint on a ring. This is the same in every tab.
 pub type Debt = clear | hinted | left_settled | played_on
 Debt is Json

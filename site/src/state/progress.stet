@@ -3,7 +3,7 @@ import json { Json }
 import storage
 import ../rules/nests { Nest }
 import ../rules/ring { Ring }
-import ../rules/star { Standing }
+import ../rules/star { Standing, better_of }
 
 // The keys are the nests' titles.
 data Saved { standings: Map<Text, Standing> = Map() }
@@ -17,10 +17,9 @@ pub live first_disputed: Nest? = nests.all.first_where(nest => standing_of(nest)
 pub fn standing_of(nest: Nest) -> Standing { @saved.value.standings.get(nest.title) else :disputed }
 
 // A star that's been earned is kept, even if the nest is played again with hints.
-pub fn record_truce(ring: Ring, had_hint: Bool) {
+pub fn record_truce(ring: Ring, standing: Standing) {
   title = nests.all[nests.position_of(ring) else return].title
   @saved.change(it => {
-    has_star = not had_hint or it.standings.get(title) == :unaided
-    it.standings[title] = if has_star { :unaided } else { :helped }
+    it.standings[title] = better_of(it.standings.get(title) else :disputed, standing)
   })
 }

@@ -3,7 +3,7 @@ import icons { Icon }
 import ../rules/nests
 import ../rules/round { Step }
 import ../rules/squawk { list_colors }
-import ../rules/star { Standing }
+import ../rules/star { earned }
 import ../state/address
 import ../state/explore
 import ../state/game
@@ -60,7 +60,8 @@ fn advice() -> Text {
 
   if game.is_won {
     truce = "Truce! Everyone has {list_colors(color => @division.ring.share(color))}."
-    return if hints.had_hint { truce } else { "{truce} {Standing.unaided.label}" }
+    standing = earned(game.is_won, hints.had_hint)
+    return if standing == :unaided { "{truce} {standing.label}" } else { truce }
   }
 
   if game.hinted is some(step) { return "Hint: {describe(step)}." }
