@@ -6,7 +6,7 @@ import ../rules/round { Round, Step }
 import ../rules/star { Event }
 import ./address
 import ./hand
-import ./hints
+import ./hint_cost
 import ./saving
 import ./sound
 import ./unfinished
@@ -66,7 +66,7 @@ fn begin(take next: Round, cause: Event) {
   clear_the_table()
   @history.clear()
   @round = next
-  hints.note(@round.puzzle.ring, cause)
+  hint_cost.update(@round.puzzle.ring, cause)
 }
 
 fn change_to(take next: Round) {

@@ -3,7 +3,7 @@
 import ../rules/fairness { is_fair }
 import ../rules/round { Round }
 import ../rules/star { earned }
-import ./hints
+import ./hint_cost
 import ./progress
 import ./unfinished
 import ./your_nests
@@ -13,21 +13,21 @@ pub fn save_move(round: Round, was_won: Bool, is_at_start: Bool) {
   is_won = is_fair(round.division)
 
   // With no cut to spare, only a pin can change a settled board and leave it settled.
-  hints.note(ring, if was_won and is_won { :pin_settled } else { :move(is_won) })
-  standing = earned(is_won, hints.had_hint)
+  hint_cost.update(ring, if was_won and is_won { :pin_settled } else { :move(is_won) })
+  standing = earned(is_won, hint_cost.had_hint)
   if is_won { progress.record_truce(ring, standing) }
   your_nests.put_first(round.puzzle, standing)
 
   // A ring that's settled, or back at its start with no hint, begins afresh the next time.
-  if is_won or (is_at_start and not hints.had_hint) {
+  if is_won or (is_at_start and not hint_cost.had_hint) {
     unfinished.forget(ring)
   } else {
-    unfinished.keep(round, hints.had_hint)
+    unfinished.keep(round, hint_cost.had_hint)
   }
 }
 
 pub fn save_hint(round: Round) {
-  hints.note(round.puzzle.ring, :hint)
-  unfinished.note_hint(Round(round.puzzle).division)
+  hint_cost.update(round.puzzle.ring, :hint)
+  unfinished.mark_hinted(Round(round.puzzle).division)
   your_nests.put_first(round.puzzle)
 }

@@ -5,7 +5,8 @@ import ../rules/division { Division, Marker }
 import ../rules/ring { Ring }
 import ../rules/round { Round }
 
-// A hint is saved with the markers that it helped to place, so that it still costs the star.
+// The board of a ring's last move, and whether a hint in any tab counts against it. rules/star.stet
+// says why that's saved here as well as in the ring's debt.
 data Attempt { markers: List<Marker>, had_hint: Bool, pinned_gaps: List<Size> = [] }
 Attempt is Json
 
@@ -36,7 +37,7 @@ pub fn keep(round: Round, had_hint: Bool) {
 
 // The saved board may be another tab's, so it stays as it is. If there's none, the hint is saved
 // with the start, so that a reload doesn't take it from this try.
-pub fn note_hint(start: Division) {
+pub fn mark_hinted(start: Division) {
   at_start = Attempt { markers: start.markers, had_hint: false }
   @saved.change(it => it.get_or_insert(start.ring.key(), at_start).had_hint = true)
 }

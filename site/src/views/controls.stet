@@ -8,7 +8,7 @@ import ../state/address
 import ../state/explore
 import ../state/game
 import ../state/hand
-import ../state/hints
+import ../state/hint_cost
 
 live division = game.round.division
 
@@ -60,7 +60,7 @@ fn advice() -> Text {
 
   if game.is_won {
     truce = "Truce! Everyone has {list_colors(color => @division.ring.share(color))}."
-    standing = earned(game.is_won, hints.had_hint)
+    standing = earned(game.is_won, hint_cost.had_hint)
     return if standing == :unaided { "{truce} {standing.label}" } else { truce }
   }
 

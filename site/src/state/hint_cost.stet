@@ -1,5 +1,5 @@
 // The hints that count against each ring, which are saved in the browser, and against this tab's
-// try.
+// try. rules/star.stet says why it takes both.
 import storage
 import ../rules/ring { Ring }
 import ../rules/star { Account, Debt, Event }
@@ -8,7 +8,7 @@ live debts = storage.slot("pebble-truce-hints", Map<Text, Debt>())
 
 pub var had_hint = false
 
-pub fn note(ring: Ring, event: Event) {
+pub fn update(ring: Ring, event: Event) {
   // A tab that has been asleep may not have heard of another's hint yet.
   @debts.read_again()
   key = ring.key()
