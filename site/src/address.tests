@@ -1,7 +1,7 @@
 // The nest that the page chooses, at its plain address or after a bad link.
 import random
 import test_tabs { BrowserTab, css, open_tab }
-import ./gestures { advice_in, gaps, owners, place_marker, win_first_nest }
+import ./test_helpers/gestures { advice_in, gaps, owners, place_marker, win_first_nest }
 import ./rules/nests
 
 with test_tabs

@@ -1,5 +1,5 @@
 import test_tabs { css, open_tab }
-import ./gestures {
+import ./test_helpers/gestures {
   advice_in, arc_tag, gaps, give_arc, open_nest, owners, pins, pull_marker, win_first_nest,
   your_nests_in,
 }

@@ -1,8 +1,8 @@
 // Finding new nests. rules/exploring.tests has what's true of the rings that are found.
 import test_tabs { BrowserTab, css, open_tab }
-import ./gestures { follow_hint, gaps, give_arc, is_settled, owners, your_nests_in }
+import ./test_helpers/gestures { follow_hint, gaps, give_arc, is_settled, owners, your_nests_in }
 import ./rules/grade { Grade }
-import ./scarce { list_every_gentle_ring_for_four }
+import ./test_helpers/scarce_rings { list_every_gentle_ring_for_four }
 
 const not_found = "No new nest found. Try another flock or grade."
 

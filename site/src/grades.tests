@@ -1,6 +1,6 @@
 // A ring's grade is the same wherever it's shown.
 import test_tabs { css, open_tab }
-import ./gestures { your_nests_in }
+import ./test_helpers/gestures { your_nests_in }
 
 with test_tabs
 

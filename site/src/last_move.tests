@@ -1,6 +1,6 @@
 // Only a move changes the board that a ring comes back with, whatever is pressed in any tab.
 import test_tabs { BrowserTab, css, open_tab }
-import ./gestures {
+import ./test_helpers/gestures {
   advice_in, gaps, give_arc, is_settled, owners, pins, place_marker, standings_in, win_first_nest,
 }
 

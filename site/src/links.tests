@@ -1,7 +1,7 @@
 // What the page says of a link that can't be played.
 import random
 import test_tabs { css, open_tab }
-import ./gestures { gaps, give_arc, owners, pins, place_marker }
+import ./test_helpers/gestures { gaps, give_arc, owners, pins, place_marker }
 
 with test_tabs
 

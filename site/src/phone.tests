@@ -1,12 +1,12 @@
 // The whole game has to be in sight on a phone, either way up.
 import random
 import test_tabs { BoundingBox, BrowserTab, css, open_blank_tab, wait }
-import ./gestures {
+import ./test_helpers/gestures {
   advice_in, arc_tag, follow_hint, gaps, is_settled, knob, owners, pins, win_first_nest,
 }
 import ./rules/nests
 import ./rules/ring { Color, Penguin, max_pebbles }
-import ./scarce { list_every_gentle_ring_for_four }
+import ./test_helpers/scarce_rings { list_every_gentle_ring_for_four }
 
 with test_tabs
 

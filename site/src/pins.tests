@@ -1,6 +1,6 @@
 // Pins markers, and plays around them.
 import test_tabs { css, open_tab, wait }
-import ./gestures {
+import ./test_helpers/gestures {
   advice_in, arc_tag, gaps, knob, open_nest, owners, pins, place_marker, pull_marker, your_nests_in,
 }
 

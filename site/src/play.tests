@@ -1,7 +1,7 @@
 // Plays the page at random, and after each action compares all that it shows with a plain model.
 import random
 import test_tabs { BrowserTab, css, open_tab }
-import ./gestures { gaps, owners, pins }
+import ./test_helpers/gestures { gaps, owners, pins }
 import ./rules/fairness { is_fair }
 import ./rules/hint { hint_for }
 import ./rules/ring { Color, Penguin }

@@ -1,6 +1,6 @@
 // Leaves a ring half played, and comes back to it.
 import test_tabs { css, open_tab }
-import ./gestures { gaps, give_arc, owners, place_marker, win_first_nest }
+import ./test_helpers/gestures { gaps, give_arc, owners, place_marker, win_first_nest }
 
 with test_tabs
 

@@ -1,7 +1,7 @@
 // When a hint costs the star, and when it's forgiven.
 import random
 import test_tabs { BrowserTab, css, open_tab }
-import ./gestures {
+import ./test_helpers/gestures {
   advice_in, gaps, give_arc, is_settled, open_nest, owners, pins, place_marker, standings_in,
   win_first_nest,
 }

@@ -1,7 +1,7 @@
 // Plays and finds rings at random in two tabs, and compares Your nests with a plain model.
 import random
 import test_tabs { BrowserTab, css, open_tab }
-import ./gestures { is_settled, owners, your_nests_in }
+import ./test_helpers/gestures { is_settled, owners, your_nests_in }
 
 with test_tabs
 

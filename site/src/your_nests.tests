@@ -1,7 +1,7 @@
 // The list of the rings outside the twelve.
 import test_tabs { BrowserTab, css, open_tab, wait }
-import ./gestures { counts_in, gaps, open_nest, owners, place_marker, standings_in, your_nests_in }
-import ./scarce { list_every_gentle_ring_for_four }
+import ./test_helpers/gestures { counts_in, gaps, open_nest, owners, place_marker, standings_in, your_nests_in }
+import ./test_helpers/scarce_rings { list_every_gentle_ring_for_four }
 
 with test_tabs
 

@@ -1,5 +1,5 @@
 import test_tabs { css, open_tab }
-import ../gestures { arc_tag, carry_arc, give_arc, owners, place_marker, pull_marker }
+import ../test_helpers/gestures { arc_tag, carry_arc, give_arc, owners, place_marker, pull_marker }
 
 with test_tabs
 

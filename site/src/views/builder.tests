@@ -1,6 +1,6 @@
 import random
 import test_tabs { BrowserTab, css, open_tab }
-import ../gestures { your_nests_in }
+import ../test_helpers/gestures { your_nests_in }
 
 with test_tabs
 

@@ -1,5 +1,5 @@
 import test_tabs { css, open_tab }
-import ../gestures { advice_in, gaps, give_arc, owners, place_marker, pull_marker }
+import ../test_helpers/gestures { advice_in, gaps, give_arc, owners, place_marker, pull_marker }
 
 with test_tabs
 

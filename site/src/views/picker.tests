@@ -1,5 +1,5 @@
 import test_tabs { css, open_tab }
-import ../gestures { gaps, give_arc, place_marker, standings_in, win_first_nest }
+import ../test_helpers/gestures { gaps, give_arc, place_marker, standings_in, win_first_nest }
 import ../rules/nests
 
 with test_tabs
