@@ -1,15 +1,13 @@
 // The nest that the page chooses, at its plain address or after a bad link.
 import random
 import test_tabs { BrowserTab, css, open_tab }
-import ./test_helpers/gestures { advice_in, gaps, owners, place_marker, win_first_nest }
 import ./rules/nests
+import ./test_helpers/first_nest { first_link, first_title, second_title, win_first_nest }
+import ./test_helpers/gestures {
+  advice_in, gaps, open_nest_by_keys, owners, place_marker, title_in,
+}
 
 with test_tabs
-
-const first_title = "Nest 1: First Thaw"
-const second_title = "Nest 2: Fool’s Gold"
-
-fn title_in(tab: BrowserTab) -> Text { tab.texts(css("h2")).join("") }
 
 test "after a reload, Back returns to the nest that the page chose, and Forward to the next ring" {
   set_time_limit(120s)
@@ -49,7 +47,7 @@ test "a ring's link keeps its other parameters, and the plain address loses them
 
   tab.visit("/?from=mail#top")
   expect title_in(tab) == first_title and tab.count(css(".toast")) == 0
-  expect tab.address() == "/?ring=rrrrrrbbbb&penguins=2"
+  expect tab.address() == first_link
 }
 
 // The rest wanders through a tab's history as nests get settled, and compares it with a list.
@@ -85,7 +83,7 @@ test "each step of a tab's history keeps its nest, whatever has been settled sin
       }
       :choose => {
         next = (history[at] + 1) % nests.all.size
-        for control in [Text("Nests"), css("#nest-{next + 1}")] { tab.press_in(control, "enter") }
+        open_nest_by_keys(tab, next + 1)
         opened = next
       }
       :reload => tab.reload()

@@ -1,7 +1,9 @@
 import test_tabs { css, open_tab }
+import ./test_helpers/first_nest {
+  first_title, plain_truce, second_title, starred_truce, win_first_nest,
+}
 import ./test_helpers/gestures {
-  advice_in, arc_tag, gaps, give_arc, open_nest, owners, pins, pull_marker, win_first_nest,
-  your_nests_in,
+  advice_in, arc_tag, gaps, give_arc, open_nest, owners, pins, pull_marker, title_in, your_nests_in,
 }
 
 with test_tabs
@@ -31,15 +33,15 @@ test "a truce leads to the next nest, which starts afresh, and Back returns" {
   expect not tab.is_visible("Next nest")
   win_first_nest(tab)
   tab.click("Next nest")
-  expect tab.texts(css("h2")) == ["Nest 2: Fool’s Gold"]
+  expect title_in(tab) == second_title
   expect owners(tab) == "??" and tab.is_disabled("Undo")
   tab.back()
-  expect tab.texts(css("h2")) == ["Nest 1: First Thaw"]
+  expect title_in(tab) == first_title
 }
 
 test "a link's ring is solved for its allowance, and gets that many markers" {
   tab = open_tab("/?ring=rrrbbbyyy&penguins=3")
-  expect tab.texts(css("h2")) == ["A Gentle Nest"]
+  expect title_in(tab) == "A Gentle Nest"
   expect tab.texts(css("#goal")) == ["Share every color equally among 3 penguins with 6 cuts"]
   expect tab.count(css(".marker")) == 6
   expect tab.texts(css(".name")) == ["Pip", "Mabel", "Gus"]
@@ -84,17 +86,17 @@ test "a browser's saved standings, hints, boards and nests all still open" {
   )
   tab.store(:local, "pebble-truce-yours/rrbb/2/unaided", `{"turn":1,"grade":"gentle"}`)
   tab.visit("/")
-  expect tab.texts(css("h2")) == ["Nest 2: Fool’s Gold"]
+  expect title_in(tab) == second_title
   expect your_nests_in(tab) == ["?ring=rrbb&penguins=2 2 penguins · Gentle ★ No hints"]
 
   open_nest(tab, 1)
   expect (gaps(tab), owners(tab), pins(tab)) == ([8, 3], "P?", ["2"])
   give_arc(tab, 2, "Mabel")
-  expect advice_in(tab) == "Truce! Everyone has 3 red and 2 blue."
+  expect advice_in(tab) == plain_truce
 
   tab.click("Start over")
   win_first_nest(tab)
-  expect advice_in(tab) == "Truce! Everyone has 3 red and 2 blue. ★ No hints"
+  expect advice_in(tab) == starred_truce
 }
 
 test "nothing that's pressed at random breaks the page" {

@@ -1,7 +1,10 @@
 // Finding new nests. rules/exploring.tests has what's true of the rings that are found.
 import test_tabs { BrowserTab, css, open_tab }
-import ./test_helpers/gestures { follow_hint, gaps, give_arc, is_settled, owners, your_nests_in }
 import ./rules/grade { Grade }
+import ./test_helpers/first_nest { first_link, first_title }
+import ./test_helpers/gestures {
+  gaps, give_arc, is_settled, owners, settle_by_hints, title_in, your_nests_in,
+}
 import ./test_helpers/scarce_rings { list_every_gentle_ring_for_four }
 
 const not_found = "No new nest found. Try another flock or grade."
@@ -30,12 +33,12 @@ test "each choice opens a ring with that flock and grade, which is listed, and B
   tab.press_in(css("#arc-1"), "p")
   link = find(tab, ["{flock_size} penguins", grade.label])
   expect tab.count(css("dialog")) == 0 and tab.count(css(".claimant")) == flock_size
-  expect tab.texts(css("h2")) == ["A {grade.label} Nest"]
+  expect title_in(tab) == "A {grade.label} Nest"
   expect link.starts_with("?ring=") and link.ends_with("&penguins={flock_size}")
   expect your_nests_in(tab) == ["{link} {flock_size} penguins · {grade.label} In dispute"]
 
   tab.back()
-  expect (tab.texts(css("h2")), owners(tab)) == (["Nest 1: First Thaw"], "P?")
+  expect (title_in(tab), owners(tab)) == (first_title, "P?")
 }
 
 test "the choice starts as 2 and Gentle, and is remembered even if nothing is looked for" {
@@ -76,16 +79,9 @@ test "once the rings run out, the page says so, and the game and the list stay a
   tab = open_tab("/")
   tab.press_in(css("#arc-1"), "p")
   list_every_gentle_ring_for_four(tab)
-  expect find(tab, ["4 penguins"]) == "?ring=rrrrrrbbbb&penguins=2" and owners(tab) == "P?"
+  expect find(tab, ["4 penguins"]) == first_link[1..] and owners(tab) == "P?"
   expect tab.has_text(css(".toast"), not_found)
   expect tab.texts(css("#yours p")) == ["0 of 432 settled"]
-}
-
-fn settle_by_hints(tab: BrowserTab) {
-  while not is_settled(tab) {
-    tab.press("h")
-    follow_hint(tab)
-  }
 }
 
 test "Another nest has the settled ring's flock and grade, and leaves the choice alone" {
@@ -97,7 +93,7 @@ test "Another nest has the settled ring's flock and grade, and leaves the choice
   expect not tab.is_visible("Another nest")
   settle_by_hints(tab)
   tab.press_in("Another nest", "enter")
-  expect tab.texts(css("h2")) == ["A {grade} Nest"] and not is_settled(tab)
+  expect title_in(tab) == "A {grade} Nest" and not is_settled(tab)
   expect your_nests_in(tab)[0] == "{tab.address()[1..]} {flock_size} penguins · {grade} In dispute"
   expect choice_in(tab) == ["2", "Gentle"]
   tab.back()

@@ -1,6 +1,6 @@
 // A ring's grade is the same wherever it's shown.
 import test_tabs { css, open_tab }
-import ./test_helpers/gestures { your_nests_in }
+import ./test_helpers/gestures { title_in, your_nests_in }
 
 with test_tabs
 
@@ -21,7 +21,7 @@ test "a ring outside the twelve is titled by its grade, and the builder agrees" 
     ("ryyybbyrbrybbrybryryrbyyryyb", 4, 8, "Tricky"),
   )
   tab = open_tab("/?ring={letters}&penguins={flock_size}")
-  expect tab.texts(css("h2, #goal strong")) == ["A {grade} Nest", "{cuts} cuts"]
+  expect title_in(tab) == "A {grade} Nest" and tab.texts(css("#goal strong")) == ["{cuts} cuts"]
 
   tab.store(
     :local,

@@ -1,13 +1,12 @@
 // Only a move changes the board that a ring comes back with, whatever is pressed in any tab.
-import test_tabs { BrowserTab, css, open_tab }
+import test_tabs { BrowserTab, open_tab }
+import ./test_helpers/first_nest { first_link, plain_truce, win_first_nest, win_first_nest_by_keys }
 import ./test_helpers/gestures {
-  advice_in, gaps, give_arc, is_settled, owners, pins, place_marker, standings_in, win_first_nest,
+  advice_in, gaps, give_arc, is_settled, open_nest_by_keys, owners, pins, place_marker,
+  standings_in,
 }
 
 with test_tabs
-
-const first_nest = "/?ring=rrrrrrbbbb&penguins=2"
-const truce_without_star = "Truce! Everyone has 3 red and 2 blue."
 
 data Board { gaps: List<Int>, owners: Text = "??", pins: List<Text> = [] }
 
@@ -17,9 +16,9 @@ fn board_in(tab: BrowserTab) -> Board {
 
 test "Hint in an older tab keeps the later moves, and still costs the star" {
   set_time_limit(120s)
-  older = open_tab(first_nest)
+  older = open_tab(first_link)
   place_marker(older, 1, 1)
-  later = open_tab(first_nest)
+  later = open_tab(first_link)
   place_marker(later, 2, 8)
   later.press_in("Marker 2", "p")
   give_arc(later, 1, "Pip")
@@ -29,14 +28,14 @@ test "Hint in an older tab keeps the later moves, and still costs the star" {
   expect board_in(older) == Board { gaps: [1, 8], owners: "P?", pins: ["2"] }
   place_marker(older, 1, 3)
   give_arc(older, 2, "Mabel")
-  expect advice_in(older) == truce_without_star and standings_in(older)[0] == "✓ Settled"
+  expect advice_in(older) == plain_truce and standings_in(older)[0] == "✓ Settled"
 }
 
 test "Start over at an old truce keeps another tab's board until the next move" {
   set_time_limit(120s)
-  older = open_tab(first_nest)
+  older = open_tab(first_link)
   win_first_nest(older)
-  later = open_tab(first_nest)
+  later = open_tab(first_link)
   place_marker(later, 2, 5)
   later.press_in("Marker 2", "p")
   give_arc(later, 1, "Pip")
@@ -53,10 +52,10 @@ test "Start over at an old truce keeps another tab's board until the next move" 
 
 test "Start over at an old truce keeps the hint that counted against another tab's board" {
   set_time_limit(120s)
-  older = open_tab(first_nest)
+  older = open_tab(first_link)
   older.click("Hint")
   win_first_nest(older)
-  later = open_tab(first_nest)
+  later = open_tab(first_link)
   place_marker(later, 1, 8)
   give_arc(later, 1, "Pip")
   later.click("Hint")
@@ -65,7 +64,7 @@ test "Start over at an old truce keeps the hint that counted against another tab
   later.reload()
   expect board_in(later) == Board { gaps: [8, 3], owners: "P?" }
   give_arc(later, 2, "Mabel")
-  expect advice_in(later) == truce_without_star and standings_in(later)[0] == "✓ Settled"
+  expect advice_in(later) == plain_truce and standings_in(later)[0] == "✓ Settled"
 }
 
 // The rest leaves two tabs in each pair of states, and presses all that isn't a move in the older.
@@ -82,9 +81,7 @@ fn play_until(tab: BrowserTab, state: State) {
     return
   }
 
-  while gaps(tab)[0] != 8 { tab.press_in("Marker 1", "left") }
-  tab.press_in(css("#arc-1"), "p")
-  tab.press_in(css("#arc-2"), "m")
+  win_first_nest_by_keys(tab)
 }
 
 // These are pressed in this order, so Hint comes both before a new try and in one.
@@ -94,9 +91,9 @@ fn press(tab: BrowserTab, what: Press) {
   match what {
     :hint | :hint_again => tab.press_in("Marker 1", "h")
     :new_try => if is_settled(tab) { tab.press_in("Start over", "enter") }
-    :same_nest => for control in [Text("Nests"), css("#nest-1")] { tab.press_in(control, "enter") }
+    :same_nest => open_nest_by_keys(tab, 1)
     :other_nest => {
-      for control in [Text("Nests"), css("#nest-2")] { tab.press_in(control, "enter") }
+      open_nest_by_keys(tab, 2)
       for key in ["left", "h"] { tab.press_in("Marker 1", key) }
       tab.back()
     }
@@ -106,7 +103,7 @@ fn press(tab: BrowserTab, what: Press) {
 
 test "whatever else is pressed in an older tab, a ring comes back with the board of its last move" {
   set_time_limit(120s)
-  (older, later) = (open_tab(first_nest), open_tab(first_nest))
+  (older, later) = (open_tab(first_link), open_tab(first_link))
   older.press_in("Sound", "enter")
   play_until(older, each(State.all))
   play_until(later, each(State.all))

@@ -1,7 +1,8 @@
 // What the page says of a link that can't be played.
 import random
 import test_tabs { css, open_tab }
-import ./test_helpers/gestures { gaps, give_arc, owners, pins, place_marker }
+import ./test_helpers/first_nest { first_link, first_title }
+import ./test_helpers/gestures { gaps, give_arc, owners, pins, place_marker, title_in }
 
 with test_tabs
 
@@ -27,27 +28,27 @@ test "a link that can't be played says why, and opens a nest that can" {
   )
   tab = open_tab("/?{query}")
   expect tab.texts(css(".toast span")) == [notice]
-  expect tab.texts(css("h2")) == ["Nest 1: First Thaw"]
+  expect title_in(tab) == first_title
 
   tab.reload()
   expect tab.count(css(".toast")) == 0
 }
 
 test "the nest that opens after a bad link is as it was left, with nothing to undo" {
-  tab = open_tab("/?ring=rrrrrrbbbb&penguins=2")
+  tab = open_tab(first_link)
   place_marker(tab, 2, 5)
   tab.press_in("Marker 2", "p")
   give_arc(tab, 1, "Pip")
 
   tab.visit("/?ring=RRBB&penguins=2")
   expect tab.texts(css(".toast span")) == [damaged]
-  expect tab.texts(css("h2")) == ["Nest 1: First Thaw"]
+  expect title_in(tab) == first_title
   expect (gaps(tab), owners(tab), pins(tab)) == ([0, 5], "P?", ["2"]) and tab.is_disabled("Undo")
 }
 
 test "an address with no ring in it gets no notice" {
   tab = open_tab(each("/", "/?penguins=3"))
-  expect tab.count(css(".toast")) == 0 and tab.texts(css("h2")) == ["Nest 1: First Thaw"]
+  expect tab.count(css(".toast")) == 0 and title_in(tab) == first_title
 }
 
 // The rest makes links with any mix of faults, and judges each by what went into it.

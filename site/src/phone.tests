@@ -1,11 +1,12 @@
 // The whole game has to be in sight on a phone, either way up.
 import random
 import test_tabs { BoundingBox, BrowserTab, css, open_blank_tab, wait }
-import ./test_helpers/gestures {
-  advice_in, arc_tag, follow_hint, gaps, is_settled, knob, owners, pins, win_first_nest,
-}
 import ./rules/nests
 import ./rules/ring { Color, Penguin, max_pebbles }
+import ./test_helpers/first_nest { second_title, win_first_nest }
+import ./test_helpers/gestures {
+  advice_in, arc_tag, gaps, knob, owners, pins, settle_by_hints, settle_checking_hints, title_in,
+}
 import ./test_helpers/scarce_rings { list_every_gentle_ring_for_four }
 
 with test_tabs
@@ -110,11 +111,7 @@ test "four penguins who are short of five colors are in sight until the truce" {
   expect expect_in_sight(tab, screen, 4) == board
   for arc in 1..=4 { drag_arc(tab, arc, :pip) }
   expect owners(tab) == "PPPP" and expect_in_sight(tab, screen, 4) == board
-  while not is_settled(tab) {
-    tab.press("h")
-    follow_hint(tab)
-  }
-
+  settle_by_hints(tab)
   expect expect_in_sight(tab, screen, 4) == board
 }
 
@@ -148,12 +145,7 @@ fn expect_always_in_sight(screen: Screen, letters: Str, flock_size: Int) {
     expect expect_in_sight(tab, screen, flock_size) == board
   }
 
-  while not is_settled(tab) {
-    tab.press("h")
-    expect expect_in_sight(tab, screen, flock_size) == board
-    follow_hint(tab)
-  }
-
+  settle_checking_hints(tab, () => { expect expect_in_sight(tab, screen, flock_size) == board })
   expect expect_in_sight(tab, screen, flock_size) == board
 
   // These shrink with the ring. A line of 12-pixel text is over 13 pixels high.
@@ -219,8 +211,8 @@ test "a truce with the star and Another nest is in sight, and so is Find a nest"
   tab = open_on(screen, "rrbbygk".repeat(4), 4)
   board = expect_in_sight(tab, screen, 4)
   settle_in_quarters(tab)
-  expect tab.texts(css("h2")) == ["A Tricky Nest"] and tab.is_visible("Another nest")
-  expect tab.texts(css("#advice"))[0].ends_with("1 green and 1 black. ★ No hints")
+  expect title_in(tab) == "A Tricky Nest" and tab.is_visible("Another nest")
+  expect advice_in(tab).ends_with("1 green and 1 black. ★ No hints")
   expect expect_in_sight(tab, screen, 4) == board
 
   tab.tap("Nests")
@@ -294,7 +286,7 @@ test "a bad link's notice leaves the advice in sight, and Hint and Next nest to 
   win_first_nest(tab)
   expect_notice_off_the_game(tab, screen)
   tab.tap("Next nest")
-  expect tab.texts(css("h2")) == ["Nest 2: Fool’s Gold"]
+  expect title_in(tab) == second_title
 }
 
 test "the notice of a failed save leaves the whole game in sight, and the ring where it was" {

@@ -1,7 +1,9 @@
 // Pins markers, and plays around them.
 import test_tabs { css, open_tab, wait }
+import ./test_helpers/first_nest { plain_truce, starred_truce }
 import ./test_helpers/gestures {
-  advice_in, arc_tag, gaps, knob, open_nest, owners, pins, place_marker, pull_marker, your_nests_in,
+  advice_in, arc_tag, gaps, hand_out, knob, open_nest, owners, pins, place_marker, pull_marker,
+  your_nests_in,
 }
 
 with test_tabs
@@ -48,9 +50,8 @@ test "P pins a marker but gives an arc to Pip, and a pin costs no star and goes 
   expect tab.attribute("Marker 2", "aria-valuetext") == "before pebble 4, pinned"
 
   place_marker(tab, 1, 8)
-  tab.press_in(css("#arc-1"), "p")
-  tab.press_in(css("#arc-2"), "m")
-  expect advice_in(tab) == "Truce! Everyone has 3 red and 2 blue. ★ No hints"
+  hand_out(tab, "pm")
+  expect advice_in(tab) == starred_truce
   expect pins(tab) == ["2"]
 
   tab.click("Start over")
@@ -97,7 +98,7 @@ test "a marker hops over a pinned one, whose arcs are given out as usual" {
   tab = open_tab("/")
   open_nest(tab, 3)
   expect gaps(tab) == [0, 3, 6]
-  for at, key in ["p", "m", "g"] { tab.press_in(css("#arc-{at + 1}"), key) }
+  hand_out(tab, "pmg")
   tab.press_in("Marker 2", "p")
   expect owners(tab) == "PMG"
 
@@ -132,9 +133,8 @@ test "a hint says when a pin rules out a truce, leaves it in, and costs the star
 
   tab.press_in("Marker 1", "p")
   place_marker(tab, 1, 8)
-  tab.press_in(css("#arc-1"), "p")
-  tab.press_in(css("#arc-2"), "m")
-  expect advice_in(tab) == "Truce! Everyone has 3 red and 2 blue."
+  hand_out(tab, "pm")
+  expect advice_in(tab) == plain_truce
 }
 
 test "a hint and its gap give way while a pinned marker is held" {

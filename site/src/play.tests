@@ -1,12 +1,12 @@
 // Plays the page at random, and after each action compares all that it shows with a plain model.
 import random
 import test_tabs { BrowserTab, css, open_tab }
-import ./test_helpers/gestures { gaps, owners, pins }
 import ./rules/fairness { is_fair }
 import ./rules/hint { hint_for }
 import ./rules/ring { Color, Penguin }
 import ./rules/round { Round, Step }
 import ./rules/samples { puzzle_of }
+import ./test_helpers/gestures { advice_in, gaps, open_nest_by_keys, owners, pins }
 
 with test_tabs
 
@@ -68,11 +68,11 @@ fn act(tab: BrowserTab, edit game: Game, edit rng: random.Rng) {
         }
         some(:give(arc, owner)) => {
           words = "Give the arc after marker {arc + 1} to {owner?.label else "nobody"}."
-          expect tab.has_text(css("#advice"), words)
+          expect advice_in(tab).contains(words)
           give(tab, edit game, arc, owner)
         }
         some(:unpin(hinted)) => {
-          expect tab.has_text(css("#advice"), "Unpin marker {hinted + 1}.")
+          expect advice_in(tab).contains("Unpin marker {hinted + 1}.")
           toggle_pin(tab, edit game, hinted)
         }
         some(:pin(_)) => panic("a hint put a pin in")
@@ -159,8 +159,7 @@ fn leave_and_return(tab: BrowserTab, address: Str, way: Int) {
   match way {
     0 => tab.reload()
     1 => {
-      tab.press_in("Nests", "enter")
-      tab.press_in(css("#nest-2"), "enter")
+      open_nest_by_keys(tab, 2)
       tab.press_in("Marker 1", "left")
       tab.back()
     }

@@ -1,6 +1,7 @@
 // Leaves a ring half played, and comes back to it.
-import test_tabs { css, open_tab }
-import ./test_helpers/gestures { gaps, give_arc, owners, place_marker, win_first_nest }
+import test_tabs { open_tab }
+import ./test_helpers/first_nest { win_first_nest }
+import ./test_helpers/gestures { gaps, give_arc, open_nest, owners, place_marker, standings_in }
 
 with test_tabs
 
@@ -11,8 +12,7 @@ test "a half-played ring is still there after a reload, or a look at another nes
   if each(true, false) {
     tab.reload()
   } else {
-    tab.click("Nests")
-    tab.click(css("#nest-2"))
+    open_nest(tab, 2)
     tab.back()
   }
 
@@ -27,9 +27,7 @@ test "a hint that was taken before a reload still costs the star" {
   if hint_at == "last" { tab.click("Hint") }
   tab.reload()
   win_first_nest(tab)
-  tab.click("Nests")
-  expect tab.texts(css("#nest-1 .standing"))
-    == [if hint_at == "never" { "★ No hints" } else { "✓ Settled" }]
+  expect standings_in(tab)[0] == if hint_at == "never" { "★ No hints" } else { "✓ Settled" }
 }
 
 test "Undo, Redo and Start over are saved too" {
@@ -73,7 +71,6 @@ test "a ring that was left in one tab goes on in another that was already open" 
   (first, second) = (open_tab("/"), open_tab("/?ring=rrbb&penguins=2"))
   place_marker(first, 1, 6)
   place_marker(second, 1, 3)
-  second.click("Nests")
-  second.click(css("#nest-1"))
+  open_nest(second, 1)
   expect gaps(second) == [6, 3]
 }

@@ -1,20 +1,21 @@
 // When a hint costs the star, and when it's forgiven.
 import random
 import test_tabs { BrowserTab, css, open_tab }
+import ./test_helpers/first_nest {
+  first_link, plain_truce, starred_truce, win_first_nest, win_first_nest_by_keys,
+}
 import ./test_helpers/gestures {
-  advice_in, gaps, give_arc, is_settled, open_nest, owners, pins, place_marker, standings_in,
-  win_first_nest,
+  advice_in, gaps, give_arc, is_settled, open_nest, open_nest_by_keys, owners, pins, place_marker,
+  standings_in,
 }
 
 with test_tabs
 
-const first_nest = "/?ring=rrrrrrbbbb&penguins=2"
 const settled = "✓ Settled"
 const starred = "★ No hints"
-const truce = "Truce! Everyone has 3 red and 2 blue."
 
 test "a hint before any move still counts after a reload, or a look at another nest" {
-  tab = open_tab(first_nest)
+  tab = open_tab(first_link)
   tab.click("Hint")
   if each(true, false) {
     tab.reload()
@@ -28,7 +29,7 @@ test "a hint before any move still counts after a reload, or a look at another n
 }
 
 test "a hint still counts after Start over and a reload" {
-  tab = open_tab(first_nest)
+  tab = open_tab(first_link)
   tab.click("Hint")
   place_marker(tab, 1, 8)
   tab.click("Start over")
@@ -39,7 +40,7 @@ test "a hint still counts after Start over and a reload" {
 
 test "a hint counts in another tab that already had the ring open" {
   set_time_limit(120s)
-  (first, second) = (open_tab(first_nest), open_tab(first_nest))
+  (first, second) = (open_tab(first_link), open_tab(first_link))
   first.click("Hint")
   win_first_nest(second)
   expect standings_in(first)[0] == settled and standings_in(second)[0] == settled
@@ -47,7 +48,7 @@ test "a hint counts in another tab that already had the ring open" {
 
 test "Undo after a truce goes on with the same try, and Start over begins a new one" {
   set_time_limit(120s)
-  tab = open_tab(first_nest)
+  tab = open_tab(first_link)
   tab.click("Hint")
   win_first_nest(tab)
   tab.click("Undo")
@@ -63,7 +64,7 @@ test "Undo after a truce goes on with the same try, and Start over begins a new 
 
 test "a hint costs only its own ring the star, until that's left settled and opened again" {
   set_time_limit(120s)
-  tab = open_tab(first_nest)
+  tab = open_tab(first_link)
   tab.click("Hint")
   open_nest(tab, 2)
   place_marker(tab, 1, 2)
@@ -84,15 +85,13 @@ test "a hint costs only its own ring the star, until that's left settled and ope
 
 // The first tab settles the ring with a hint, and the second then begins it again.
 test "a try keeps its hint when another tab begins a new one, which has none" {
-  first = open_tab(first_nest)
+  first = open_tab(first_link)
   first.click("Hint")
   win_first_nest(first)
-  second = open_tab(first_nest)
+  second = open_tab(first_link)
   for button in each(["Undo"], ["Undo", "Start over"]) { first.click(button) }
   first.reload()
-  while gaps(first)[0] != 8 { first.press_in("Marker 1", "left") }
-  first.press_in(css("#arc-1"), "p")
-  first.press_in(css("#arc-2"), "m")
+  win_first_nest_by_keys(first)
   expect standings_in(first)[0] == settled
   win_first_nest(second)
   expect standings_in(second)[0] == starred
@@ -100,7 +99,7 @@ test "a try keeps its hint when another tab begins a new one, which has none" {
 
 test "a try keeps its hint after a reload, though another tab settles the ring and begins it again" {
   set_time_limit(120s)
-  (first, second) = (open_tab(first_nest), open_tab(first_nest))
+  (first, second) = (open_tab(first_link), open_tab(first_link))
   if each(true, false) { first.press_in("Marker 1", "left") }
   if each(true, false) { win_first_nest(second) }
   first.click("Hint")
@@ -109,12 +108,12 @@ test "a try keeps its hint after a reload, though another tab settles the ring a
   win_first_nest(second)
   second.click("Start over")
   win_first_nest(first)
-  expect first.texts(css("#advice")) == ["Truce! Everyone has 3 red and 2 blue."]
+  expect advice_in(first) == plain_truce
 }
 
 test "a board that a hint counted against keeps it when an old truce is begun again" {
   set_time_limit(120s)
-  (first, second) = (open_tab(first_nest), open_tab(first_nest))
+  (first, second) = (open_tab(first_link), open_tab(first_link))
   win_first_nest(first)
   second.click("Hint")
   win_first_nest(second)
@@ -122,11 +121,11 @@ test "a board that a hint counted against keeps it when an old truce is begun ag
   first.click("Start over")
   second.reload()
   give_arc(second, 2, "Mabel")
-  expect second.texts(css("#advice")) == ["Truce! Everyone has 3 red and 2 blue."]
+  expect advice_in(second) == plain_truce
 }
 
 test "a truce in one tab doesn't forgive a hint that's shown later in another" {
-  (first, second) = (open_tab(first_nest), open_tab(first_nest))
+  (first, second) = (open_tab(first_link), open_tab(first_link))
   first.click("Hint")
   win_first_nest(first)
   second.click("Hint")
@@ -138,21 +137,21 @@ test "a truce in one tab doesn't forgive a hint that's shown later in another" {
 
 test "a pin on a settled ring costs no star, and isn't a truce that forgives a later hint" {
   set_time_limit(120s)
-  (first, second) = (open_tab(first_nest), open_tab(first_nest))
+  (first, second) = (open_tab(first_link), open_tab(first_link))
   win_first_nest(first)
   second.click("Hint")
   for key in ["p", "ctrl+z", "ctrl+shift+z"] { first.press_in("Marker 1", key) }
-  expect first.texts(css("#advice"))[0].ends_with(starred)
+  expect advice_in(first).ends_with(starred)
 
   if each(true, false) { first.click("Start over") } else { first.reload() }
   expect pins(first) == []
   win_first_nest(first)
-  expect first.texts(css("#advice")) == ["Truce! Everyone has 3 red and 2 blue."]
+  expect advice_in(first) == plain_truce
 }
 
 test "a pin on a settled ring leaves it settled, so opening it again forgives its hint" {
   set_time_limit(120s)
-  (first, second) = (open_tab(first_nest), open_tab(first_nest))
+  (first, second) = (open_tab(first_link), open_tab(first_link))
   first.click("Hint")
   win_first_nest(first)
   if each(true, false) { second.press_in("Marker 1", "left") }
@@ -164,7 +163,7 @@ test "a pin on a settled ring leaves it settled, so opening it again forgives it
 }
 
 test "a hint that was saved only with its half-played ring still counts, after Start over too" {
-  tab = open_tab(first_nest)
+  tab = open_tab(first_link)
   attempt = `{"markers":[{"gap":9},{"gap":3}],"had_hint":true}`
   tab.store(:local, "pebble-truce-unfinished", "\{\"rrrrrrbbbb/2\":{attempt}\}")
   tab.reload()
@@ -176,16 +175,16 @@ test "a hint that was saved only with its half-played ring still counts, after S
 }
 
 test "a saved board that doesn't fit its ring is dropped, and its hint with it" {
-  tab = open_tab(first_nest)
+  tab = open_tab(first_link)
   attempt = `{"markers":[{"gap":10},{"gap":3}],"had_hint":true}`
   tab.store(:local, "pebble-truce-unfinished", "\{\"rrrrrrbbbb/2\":{attempt}\}")
   tab.reload()
   win_first_nest(tab)
-  expect advice_in(tab) == "{truce} {starred}"
+  expect advice_in(tab) == starred_truce
 }
 
 test "a hint outlasts a look at another nest, even if there's no room to save it" {
-  tab = open_tab(first_nest)
+  tab = open_tab(first_link)
   tab.set_storage_full(true)
   tab.click("Hint")
   open_nest(tab, 2)
@@ -196,55 +195,55 @@ test "a hint outlasts a look at another nest, even if there's no room to save it
 }
 
 test "a hint counts in a tab that hasn't heard of it yet" {
-  tab = open_tab(first_nest)
+  tab = open_tab(first_link)
   tab.store(:local, "pebble-truce-hints", `{"rrrrrrbbbb/2":"hinted"}`, is_heard: false)
   win_first_nest(tab)
   expect standings_in(tab)[0] == settled
 }
 
 test "opening a ring saves nothing, so it's no trouble if there's no room" {
-  tab = open_tab(first_nest)
+  tab = open_tab(first_link)
   expect tab.stored_keys(:local) == []
 }
 
 test "the truce's advice has the star just if that try had no hint, whatever was earned before" {
   set_time_limit(120s)
-  tab = open_tab(first_nest)
-  for (has_hint, ending) in [(false, " {starred}"), (true, ""), (false, " {starred}")] {
+  tab = open_tab(first_link)
+  for (has_hint, truce) in [(false, starred_truce), (true, plain_truce), (false, starred_truce)] {
     if has_hint { tab.click("Hint") }
     win_first_nest(tab)
-    expect tab.texts(css("#advice")) == ["Truce! Everyone has 3 red and 2 blue.{ending}"]
+    expect advice_in(tab) == truce
     tab.click("Start over")
   }
 }
 
 test "a tab that's opened while a hint counts keeps it, though the other tab then earns the star" {
   set_time_limit(120s)
-  first = open_tab(first_nest)
+  first = open_tab(first_link)
   first.click("Hint")
-  second = open_tab(first_nest)
+  second = open_tab(first_link)
   win_first_nest(first)
-  expect advice_in(first) == truce
+  expect advice_in(first) == plain_truce
 
   first.click("Start over")
   win_first_nest(first)
-  expect advice_in(first) == "{truce} {starred}"
+  expect advice_in(first) == starred_truce
 
   win_first_nest(second)
-  expect advice_in(second) == truce and standings_in(second)[0] == starred
+  expect advice_in(second) == plain_truce and standings_in(second)[0] == starred
 }
 
 test "choosing the nest that's on the table doesn't begin it again, so its hint still counts" {
   set_time_limit(120s)
-  tab = open_tab(first_nest)
+  tab = open_tab(first_link)
   tab.click("Hint")
   win_first_nest(tab)
   open_nest(tab, 1)
-  expect tab.count(css("dialog")) == 0 and advice_in(tab) == truce and tab.is_enabled("Undo")
+  expect tab.count(css("dialog")) == 0 and advice_in(tab) == plain_truce and tab.is_enabled("Undo")
 
   tab.click("Undo")
   give_arc(tab, 2, "Mabel")
-  expect advice_in(tab) == truce
+  expect advice_in(tab) == plain_truce
 }
 
 // The rest plays the first nest at random in two tabs, and judges each truce by a plain model.
@@ -314,7 +313,7 @@ fn act(tab: BrowserTab, at: Size, action: Action, edit model: Model) -> Text? {
       tab.store(:local, "pebble-truce-progress", none)
       step(tab, at, edit model)
       while not is_settled(tab) { step(tab, at, edit model) }
-      expect tab.texts(css("#advice"))[0].ends_with(starred) == not model.is_helped[at]
+      expect advice_in(tab).ends_with(starred) == not model.is_helped[at]
       return if model.is_helped[at] { "helped" } else { "unaided" }
     }
     :undo | :redo | :start_over => {
@@ -336,8 +335,7 @@ fn act(tab: BrowserTab, at: Size, action: Action, edit model: Model) -> Text? {
       if action == :reload {
         tab.reload()
       } else {
-        tab.press_in("Nests", "enter")
-        tab.press_in(css("#nest-2"), "enter")
+        open_nest_by_keys(tab, 2)
         tab.press_in("Marker 1", "h")
         tab.back()
       }
@@ -352,7 +350,7 @@ fn act(tab: BrowserTab, at: Size, action: Action, edit model: Model) -> Text? {
 
 test "whatever is done in two tabs, a truce earns the star just if its try had no hint" {
   set_time_limit(120s)
-  tabs = [open_tab(first_nest), open_tab(first_nest)]
+  tabs = [open_tab(first_link), open_tab(first_link)]
   tabs[0].press_in("Sound", "enter")
   var rng = random.new(each(1, 2, 3, 4))
   var model = Model {}, earned = Set<Text>()

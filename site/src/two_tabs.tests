@@ -1,7 +1,7 @@
 // Plays and finds rings at random in two tabs, and compares Your nests with a plain model.
 import random
 import test_tabs { BrowserTab, css, open_tab }
-import ./test_helpers/gestures { is_settled, owners, your_nests_in }
+import ./test_helpers/gestures { advice_in, is_settled, owners, your_nests_in }
 
 with test_tabs
 
@@ -15,7 +15,7 @@ fn Model.put_first(edit self, tab: BrowserTab) {
   link = Text(tab.address()[1..])
   @order = [link] + @order.filter(other => other != link)
   if is_settled(tab) { @settled.add(link) }
-  if tab.texts(css("#advice"))[0].ends_with("★ No hints") { @starred.add(link) }
+  if advice_in(tab).ends_with("★ No hints") { @starred.add(link) }
 }
 
 fn Model.standing_of(self, link: Str) -> Str {

@@ -1,6 +1,9 @@
 // The list of the rings outside the twelve.
 import test_tabs { BrowserTab, css, open_tab, wait }
-import ./test_helpers/gestures { counts_in, gaps, open_nest, owners, place_marker, standings_in, your_nests_in }
+import ./test_helpers/gestures {
+  advice_in, counts_in, gaps, hand_out, open_nest, owners, place_marker, standings_in, title_in,
+  your_nests_in,
+}
 import ./test_helpers/scarce_rings { list_every_gentle_ring_for_four }
 
 with test_tabs
@@ -17,8 +20,7 @@ fn settle(tab: BrowserTab) {
   expect gaps(tab) == [0, 1]
   for _ in 0..2 { tab.press_in("Marker 2", "right") }
   tab.press_in("Marker 1", "right")
-  tab.press_in(css("#arc-1"), "p")
-  tab.press_in(css("#arc-2"), "m")
+  hand_out(tab, "pm")
 }
 
 test "the list says how to fill it, and the twelve never join it" {
@@ -38,12 +40,12 @@ test "a hint lists a ring, which earns its star only in a new try, and then keep
   expect counts_in(tab) == ["0 of 12 nests settled", "0 of 1 settled"]
 
   settle(tab)
-  expect tab.texts(css("#advice")) == ["Truce! Everyone has 1 red and 1 blue."]
+  expect advice_in(tab) == "Truce! Everyone has 1 red and 1 blue."
   expect your_nests_in(tab) == [entry(small, "✓ Settled")]
 
   tab.click("Start over")
   settle(tab)
-  expect tab.texts(css("#advice")) == ["Truce! Everyone has 1 red and 1 blue. ★ No hints"]
+  expect advice_in(tab) == "Truce! Everyone has 1 red and 1 blue. ★ No hints"
   expect your_nests_in(tab) == [entry(small, "★ No hints")]
   expect counts_in(tab) == ["0 of 12 nests settled", "1 of 1 settled"]
 
@@ -61,11 +63,10 @@ test "a hint lists a ring, which earns its star only in a new try, and then keep
 test "a ring that repeats one of the twelve has a star of its own" {
   link = "?ring=bbbbrrrrrr&penguins=2"
   tab = open_tab("/{link}")
-  expect tab.texts(css("h2")) == ["A Gentle Nest"]
+  expect title_in(tab) == "A Gentle Nest"
   place_marker(tab, 1, 2)
   place_marker(tab, 2, 7)
-  tab.press_in(css("#arc-1"), "p")
-  tab.press_in(css("#arc-2"), "m")
+  hand_out(tab, "pm")
   expect your_nests_in(tab) == [entry(link, "★ No hints")]
   expect standings_in(tab)[0] == "In dispute"
 }
@@ -198,5 +199,5 @@ test "the last of hundreds of rings is drawn once it's in sight, and opens" {
   wait(100ms)
   expect tab.bounding_boxes(css("#yours a:last-child .pebble")).count(box => box.width > 0.0) == 12
   tab.press("enter")
-  expect tab.texts(css("h2")) == ["A Gentle Nest"] and tab.count(css(".claimant")) == 4
+  expect title_in(tab) == "A Gentle Nest" and tab.count(css(".claimant")) == 4
 }

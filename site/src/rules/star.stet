@@ -4,7 +4,7 @@
 // - The ring's `Debt` is saved, and is the same in every tab. It makes the hint count in tabs that
 //   never showed it. Any tab can clear it, by settling the ring and beginning it again.
 // - So each tab's try has a `had_hint` of its own, in state/hint_cost.stet, which no other tab can
-//   clear. This is the one that decides the star. It's lost when the tab reloads or leaves the ring.
+//   clear. That one decides the star. It's lost when the tab reloads or leaves the ring.
 // - So the board that's saved has a `had_hint` too, in state/unfinished.stet. A try that resumes
 //   that board starts with it, even if the debt has been cleared since.
 must not panic
@@ -40,10 +40,10 @@ pub fn better_of(a: Standing, b: Standing) -> Standing {
 
 // What has become of the last hint on a ring. That hint counts until this is `clear`.
 pub type Debt =
-  | clear  // There has been none, or it has been forgiven.
-  | hinted  // There has been no truce since, so nothing forgives it yet.
-  | left_settled  // A truce has followed. Opening the ring, or Start over at a truce, forgives it.
-  | played_on  // The ring is unsettled again. Only Start over at a truce now forgives it.
+  | clear         // There has been none, or it has been forgiven.
+  | hinted        // There has been no truce since, so nothing forgives it yet.
+  | left_settled  // A truce followed. Opening the ring, or Start over at a truce, forgives it.
+  | played_on     // A move unsettled the ring again. Only Start over at a truce now forgives it.
 
 Debt is Json
 

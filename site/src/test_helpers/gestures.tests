@@ -17,7 +17,15 @@ pub fn pins(tab: BrowserTab) -> List<Text> {
   numbers
 }
 
-pub fn advice_in(tab: BrowserTab) -> Text { tab.texts(css("#advice")).join("") }
+fn text_of(tab: BrowserTab, selector: Str) -> Text {
+  texts = tab.texts(css(selector))
+  expect texts.size == 1
+  texts[0]
+}
+
+pub fn title_in(tab: BrowserTab) -> Text { text_of(tab, "h2") }
+
+pub fn advice_in(tab: BrowserTab) -> Text { text_of(tab, "#advice") }
 
 // Drags a marker to a point of the picture, whose origin is the ring's center, and keeps hold of
 // it.
@@ -42,6 +50,11 @@ pub fn give_arc(tab: BrowserTab, arc: Int, name: Str) {
   tab.click("Give the arc to {name}")
 }
 
+// Presses a penguin's initial on each arc in turn, as in "pm".
+pub fn hand_out(tab: BrowserTab, initials: Str) {
+  for at in 0..initials.size { tab.press_in(css("#arc-{at + 1}"), initials[at..at + 1]) }
+}
+
 // Drags an arc over something, and keeps hold of it.
 pub fn carry_arc(tab: BrowserTab, arc: Int, selector: Str) {
   tab.hover(arc_tag(arc))
@@ -49,15 +62,15 @@ pub fn carry_arc(tab: BrowserTab, arc: Int, selector: Str) {
   tab.point_at(css(selector), 40.0, 20.0)
 }
 
-pub fn win_first_nest(tab: BrowserTab) {
-  place_marker(tab, 1, 8)
-  give_arc(tab, 1, "Pip")
-  give_arc(tab, 2, "Mabel")
-}
-
 pub fn open_nest(tab: BrowserTab, number: Int) {
   tab.click("Nests")
   tab.click(css("#nest-{number}"))
+}
+
+// This is quicker than clicking.
+pub fn open_nest_by_keys(tab: BrowserTab, number: Int) {
+  tab.press_in("Nests", "enter")
+  tab.press_in(css("#nest-{number}"), "enter")
 }
 
 // What Nests says of each of the twelve.
@@ -90,11 +103,31 @@ pub fn counts_in(tab: BrowserTab) -> List<Text> {
   counts
 }
 
-pub fn follow_hint(tab: BrowserTab) {
-  match tab.texts(css("#advice"))[0].cut_text("after marker ").1 {
-    some(words) => tab.press_in(css(".arc.hinted"), words[5..6].lower_ascii())
-    none => tab.press_in(css(".hinted-gap"), "enter")
-  }
+pub fn is_settled(tab: BrowserTab) -> Bool { tab.count(css(".chick")) == 1 }
+
+// Returns how many hints it took.
+pub fn settle_by_hints(tab: BrowserTab) -> ignorable Int {
+  settle_checking_hints(tab, () => {})
 }
 
-pub fn is_settled(tab: BrowserTab) -> Bool { tab.count(css(".chick")) == 1 }
+// The same, but it runs `check` while each hint is shown.
+pub fn settle_checking_hints(tab: BrowserTab, check: fn()) -> ignorable Int {
+  var hints = 0
+  while not is_settled(tab) {
+    tab.press("h")
+    check()
+    follow_hint(tab)
+    hints += 1
+  }
+
+  hints
+}
+
+fn follow_hint(tab: BrowserTab) {
+  advice = advice_in(tab)
+  if advice.starts_with("Hint: move") { return tab.press_in(css(".hinted-gap"), "enter") }
+
+  expect advice.contains("Give the arc after marker ")
+  name = advice.cut_text(" to ").1 else panic("the hint names no penguin")
+  tab.press_in(css(".arc.hinted"), name.first_bytes(1).lower_ascii())
+}

@@ -3,8 +3,6 @@ import ../test_helpers/gestures { arc_tag, carry_arc, give_arc, owners, place_ma
 
 with test_tabs
 
-// The first ring is six red pebbles and then four blue, and its markers start at gaps 0 and 3.
-
 test "an arc that's dragged to a penguin fills its slots, and the extras are counted" {
   tab = open_tab("/")
   carry_arc(tab, 2, "#penguin-mabel")

@@ -1,9 +1,10 @@
 import test_tabs { css, open_tab }
-import ../test_helpers/gestures { advice_in, gaps, give_arc, owners, place_marker, pull_marker }
+import ../test_helpers/first_nest { starred_truce }
+import ../test_helpers/gestures {
+  advice_in, gaps, give_arc, owners, place_marker, pull_marker, settle_by_hints,
+}
 
 with test_tabs
-
-// The first ring is six red pebbles and then four blue, so it has to be cut at gaps 3 and 8.
 
 test "the egg hatches when the division is fair, and not when it's merely all handed out" {
   tab = open_tab("/")
@@ -13,7 +14,7 @@ test "the egg hatches when the division is fair, and not when it's merely all ha
   expect tab.count(css(".chick")) == 0
 
   place_marker(tab, 1, 8)
-  expect advice_in(tab) == "Truce! Everyone has 3 red and 2 blue. ★ No hints"
+  expect advice_in(tab) == starred_truce
   expect tab.count(css(".chick")) == 1 and tab.count(css(".dancing")) == 2
 }
 
@@ -36,16 +37,8 @@ test "the hints settle the hardest nest" {
   set_time_limit(120s)
   tab = open_tab("/?ring=rryryyyrbryybryrbrrbbrbybrrb&penguins=4")
   expect advice_in(tab).ends_with("Someone will need more than one.")
-  for _ in 0..14 {
-    tab.press("h")
-    words = advice_in(tab)
-    if words.starts_with("Hint: move") {
-      tab.press_in(css(".hinted-gap"), "enter")
-    } else if words.cut_text(" to ").1 is some(name) {
-      tab.press_in(css(".arc.hinted"), name.first_bytes(1).lower_ascii())
-    }
-  }
-
+  expect settle_by_hints(tab) <= 14
+  tab.press("h")
   expect advice_in(tab) == "Truce! Everyone has 3 red, 2 blue and 2 gold."
   expect tab.count(css(".slot.filled")) == 28 and tab.count(css(".marker")) == 7
 }

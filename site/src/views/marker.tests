@@ -1,5 +1,7 @@
 import test_tabs { css, open_tab, wait }
-import ../test_helpers/gestures { advice_in, gaps, give_arc, knob, place_marker, pull_marker, your_nests_in }
+import ../test_helpers/gestures {
+  advice_in, gaps, give_arc, knob, place_marker, pull_marker, your_nests_in,
+}
 
 with test_tabs
 

@@ -1,15 +1,19 @@
 import test_tabs { css, open_tab }
-import ../test_helpers/gestures { gaps, give_arc, place_marker, standings_in, win_first_nest }
 import ../rules/nests
+import ../test_helpers/first_nest {
+  first_link, first_title, second_title, starred_truce, win_first_nest,
+}
+import ../test_helpers/gestures {
+  advice_in, gaps, give_arc, open_nest, place_marker, standings_in, title_in,
+}
 
 with test_tabs
 
 test "any nest can be chosen" {
   tab = open_tab("/")
-  tab.click("Nests")
-  tab.click(css("#nest-7"))
+  open_nest(tab, 7)
   expect tab.count(css("dialog")) == 0
-  expect tab.texts(css("h2")) == ["Nest 7: Tilly Wants Hers"]
+  expect title_in(tab) == "Nest 7: Tilly Wants Hers"
   expect tab.count(css(".claimant")) == 4 and tab.count(css(".marker")) == 5
 }
 
@@ -17,9 +21,8 @@ test "each nest's link opens that nest" {
   set_time_limit(120s)
   tab = open_tab("/")
   for at, nest in nests.all {
-    tab.click("Nests")
-    tab.click(css("#nest-{at + 1}"))
-    expect tab.texts(css("h2")) == ["Nest {at + 1}: {nest.title}"]
+    open_nest(tab, at + 1)
+    expect title_in(tab) == "Nest {at + 1}: {nest.title}"
   }
 }
 
@@ -28,10 +31,10 @@ test "a truce is remembered, with a star if there was no hint, and the next visi
   has_hint = each(false, true)
   if has_hint { tab.click("Hint") }
   win_first_nest(tab)
-  expect tab.texts(css("h2")) == ["Nest 1: First Thaw"]
+  expect title_in(tab) == first_title
 
   tab.visit("/")
-  expect tab.texts(css("h2")) == ["Nest 2: Fool’s Gold"]
+  expect title_in(tab) == second_title
   tab.click("Nests")
   first = if has_hint { "✓ Settled" } else { "★ No hints" }
   expect tab.texts(css(".standing"))[..2] == [first, "In dispute"]
@@ -41,14 +44,12 @@ test "a truce is remembered, with a star if there was no hint, and the next visi
 test "a hint in another nest costs no star, and nor does one after the star is won" {
   tab = open_tab("/?ring=rrbb&penguins=2")
   tab.click("Hint")
-  tab.click("Nests")
-  tab.click(css("#nest-1"))
+  open_nest(tab, 1)
   win_first_nest(tab)
   tab.click("Start over")
   tab.click("Hint")
   win_first_nest(tab)
-  tab.click("Nests")
-  expect tab.texts(css("#nest-1 .standing")) == ["★ No hints"]
+  expect standings_in(tab)[0] == "★ No hints"
 }
 
 test "a truce in one tab shows in another, and doesn't disturb its game" {
@@ -56,8 +57,7 @@ test "a truce in one tab shows in another, and doesn't disturb its game" {
   place_marker(second, 1, 6)
   win_first_nest(first)
   expect gaps(second) == [6, 3]
-  second.click("Nests")
-  expect second.texts(css("#nest-1 .standing")) == ["★ No hints"]
+  expect standings_in(second)[0] == "★ No hints"
 }
 
 test "a nest stays in dispute if its arcs are handed out unfairly" {
@@ -80,7 +80,7 @@ test "a hint still costs the star after Undo or Start over" {
 
 test "a nest that was settled with hints gets its star only from a truce without any" {
   set_time_limit(120s)
-  tab = open_tab("/?ring=rrrrrrbbbb&penguins=2")
+  tab = open_tab(first_link)
   for (has_hint, standing) in [(true, "✓ Settled"), (true, "✓ Settled"), (false, "★ No hints")] {
     tab.reload()
     if has_hint { tab.click("Hint") }
@@ -101,7 +101,7 @@ test "once every nest is settled, the page opens at the first" {
   standings = nests.all.map(nest => "\"{nest.title}\":\"helped\"").join(",")
   tab.store(:local, "pebble-truce-progress", "\{\"standings\":\{{standings}\}\}")
   tab.visit("/")
-  expect tab.texts(css("h2")) == ["Nest 1: First Thaw"]
+  expect title_in(tab) == first_title
   expect standings_in(tab) == List.filled(12, Text("✓ Settled"))
 }
 
@@ -115,5 +115,5 @@ test "the page can still be played if its saved progress is damaged, or there's 
 
   tab.visit("/")
   win_first_nest(tab)
-  expect tab.texts(css("#advice")) == ["Truce! Everyone has 3 red and 2 blue. ★ No hints"]
+  expect advice_in(tab) == starred_truce
 }
