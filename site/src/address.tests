@@ -1,11 +1,12 @@
 // The nest that the page chooses, at its plain address or after a bad link.
 import random
-import test_tabs { BrowserTab, css, open_tab }
+import test_tabs { css, open_tab }
 import ./rules/nests
 import ./test_helpers/first_nest { first_link, first_title, second_title, win_first_nest }
 import ./test_helpers/gestures {
   advice_in, gaps, open_nest_by_keys, owners, place_marker, title_in,
 }
+import ./test_helpers/saves { store_settled }
 
 with test_tabs
 
@@ -57,11 +58,6 @@ const unplayable: List<Text> = ["/", "/?penguins=3", "/?ring=rrbb", "/?ring=rrb&
 type Action = settle_elsewhere | visit | choose | reload | back | forward
 
 const actions: List<Action> = Action.all + [:back, :back]
-
-fn store_settled(tab: BrowserTab, count: Size) {
-  standings = nests.all[..count].map(nest => "\"{nest.title}\":\"helped\"").join(",")
-  tab.store(:local, "pebble-truce-progress", "\{\"standings\":\{{standings}\}\}")
-}
 
 test "each step of a tab's history keeps its nest, whatever has been settled since" {
   set_time_limit(120s)

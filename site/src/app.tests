@@ -5,6 +5,10 @@ import ./test_helpers/first_nest {
 import ./test_helpers/gestures {
   advice_in, arc_tag, gaps, give_arc, open_nest, owners, pins, pull_marker, title_in, your_nests_in,
 }
+import ./test_helpers/saves {
+  first_key, saved_board, saved_marker, saved_progress, saved_record, store_boards, store_debt,
+  store_progress, store_record,
+}
 
 with test_tabs
 
@@ -77,14 +81,11 @@ test "the largest nest fits a phone, where a finger can give away an arc" {
 test "a browser's saved standings, hints, boards and nests all still open" {
   set_time_limit(120s)
   tab = open_tab("/")
-  tab.store(:local, "pebble-truce-progress", `{"standings":{"First Thaw":"helped"}}`)
-  tab.store(:local, "pebble-truce-hints", `{"rrrrrrbbbb/2":"played_on"}`)
-  tab.store(
-    :local,
-    "pebble-truce-unfinished",
-    `{"rrrrrrbbbb/2":{"markers":[{"gap":8,"owner":"pip"},{"gap":3}],"had_hint":true,"pinned_gaps":[3]}}`,
-  )
-  tab.store(:local, "pebble-truce-yours/rrbb/2/unaided", `{"turn":1,"grade":"gentle"}`)
+  store_progress(tab, saved_progress(["First Thaw"], "helped"))
+  store_debt(tab, first_key, "played_on")
+  markers = [saved_marker(8, owner: "pip"), saved_marker(3)]
+  store_boards(tab, [first_key], saved_board(markers, had_hint: true, pinned_gaps: [3]))
+  store_record(tab, "rrbb/2/unaided", saved_record(turn: 1))
   tab.visit("/")
   expect title_in(tab) == second_title
   expect your_nests_in(tab) == ["?ring=rrbb&penguins=2 2 penguins · Gentle ★ No hints"]

@@ -1,6 +1,7 @@
 // A ring's grade is the same wherever it's shown.
 import test_tabs { css, open_tab }
 import ./test_helpers/gestures { title_in, your_nests_in }
+import ./test_helpers/saves { saved_draft, store_draft }
 
 with test_tabs
 
@@ -23,11 +24,7 @@ test "a ring outside the twelve is titled by its grade, and the builder agrees" 
   tab = open_tab("/?ring={letters}&penguins={flock_size}")
   expect title_in(tab) == "A {grade} Nest" and tab.texts(css("#goal strong")) == ["{cuts} cuts"]
 
-  tab.store(
-    :local,
-    "pebble-truce-draft",
-    "\{\"letters\":\"{letters}\",\"flock_size\":{flock_size}\}",
-  )
+  store_draft(tab, saved_draft(letters, flock_size))
   tab.click("Build")
   expect tab.texts(css(".preview b")) == ["{cuts} cuts", grade]
   tab.press("escape")
@@ -36,7 +33,7 @@ test "a ring outside the twelve is titled by its grade, and the builder agrees" 
 
 test "the builder's grade follows each change, and a ring that's refused has none" {
   tab = open_tab("/")
-  tab.store(:local, "pebble-truce-draft", `{"letters":"rrrrbbbbyyyy","flock_size":4}`)
+  store_draft(tab, saved_draft("rrrrbbbbyyyy", 4))
   tab.click("Build")
   expect tab.texts(css(".preview b")) == ["over 8 cuts"]
   for color in ["blue", "gold"] { tab.click("Fewer {color}") }

@@ -5,6 +5,7 @@ import ./test_helpers/gestures {
   advice_in, arc_tag, gaps, hand_out, knob, open_nest, owners, pins, place_marker, pull_marker,
   your_nests_in,
 }
+import ./test_helpers/saves { first_key, saved_board, saved_marker, store_boards }
 
 with test_tabs
 
@@ -184,8 +185,8 @@ test "a pin alone makes a ring half played and lists it, and is in no other ring
 
 test "a ring that was saved before there were pins opens as it was, with none" {
   tab = open_tab("/")
-  attempt = `{"markers":[{"gap":2,"owner":"pip"},{"gap":5}],"had_hint":false}`
-  tab.store(:local, "pebble-truce-unfinished", "\{\"bbbyrrybryrrry/2\":{attempt}\}")
+  markers = [saved_marker(2, owner: "pip"), saved_marker(5)]
+  store_boards(tab, ["bbbyrrybryrrry/2"], saved_board(markers))
   tab.reload()
   open_nest(tab, 2)
   expect (gaps(tab), owners(tab)) == ([2, 5], "P?") and pins(tab) == []
@@ -193,8 +194,8 @@ test "a ring that was saved before there were pins opens as it was, with none" {
 
 test "a saved pin that has no marker is ignored" {
   tab = open_tab("/")
-  attempt = `{"markers":[{"gap":9},{"gap":4}],"had_hint":false,"pinned_gaps":[0,4,4,99]}`
-  tab.store(:local, "pebble-truce-unfinished", "\{\"rrrrrrbbbb/2\":{attempt}\}")
+  markers = [saved_marker(9), saved_marker(4)]
+  store_boards(tab, [first_key], saved_board(markers, pinned_gaps: [0, 4, 4, 99]))
   tab.reload()
   tab.press_in("Marker 1", "right")
   expect gaps(tab) == [0, 4] and pins(tab) == ["2"]

@@ -2,6 +2,7 @@
 import test_tabs { open_tab }
 import ./test_helpers/first_nest { win_first_nest }
 import ./test_helpers/gestures { gaps, give_arc, open_nest, owners, place_marker, standings_in }
+import ./test_helpers/saves { first_key, saved_board, saved_marker, store_boards }
 
 with test_tabs
 
@@ -53,16 +54,15 @@ test "a second tab that plays nothing on a ring doesn't erase the first tab's wo
 
 test "saved markers are used only if they fit the ring and its allowance" {
   tab = open_tab("/")
-  (markers, wanted) = each(
-    (`{"gap":9},{"gap":4,"owner":"pip"}`, [9, 4]),
-    (`{"gap":9},{"gap":4,"owner":"gus"}`, [0, 3]),
-    (`{"gap":10},{"gap":4}`, [0, 3]),
-    (`{"gap":4},{"gap":4}`, [0, 3]),
-    (`{"gap":9},{"gap":4},{"gap":5}`, [0, 3]),
-    (`{"gap":-1`, [0, 3]),
+  (board, wanted) = each(
+    (saved_board([saved_marker(9), saved_marker(4, owner: "pip")]), [9, 4]),
+    (saved_board([saved_marker(9), saved_marker(4, owner: "gus")]), [0, 3]),
+    (saved_board([saved_marker(10), saved_marker(4)]), [0, 3]),
+    (saved_board([saved_marker(4), saved_marker(4)]), [0, 3]),
+    (saved_board([saved_marker(9), saved_marker(4), saved_marker(5)]), [0, 3]),
+    (saved_board([`{"gap":-1`]), [0, 3]),
   )
-  attempt = "\{\"markers\":[{markers}],\"had_hint\":false\}"
-  tab.store(:local, "pebble-truce-unfinished", "\{\"rrrrrrbbbb/2\":{attempt}\}")
+  store_boards(tab, [first_key], board)
   tab.reload()
   expect gaps(tab) == wanted
 }

@@ -8,6 +8,10 @@ import ./test_helpers/gestures {
   advice_in, gaps, give_arc, is_settled, open_nest, open_nest_by_keys, owners, pins, place_marker,
   standings_in,
 }
+import ./test_helpers/saves {
+  first_key, saved_board, saved_marker, saved_progress, store_boards, store_debt, store_progress,
+  stored_progress,
+}
 
 with test_tabs
 
@@ -164,8 +168,7 @@ test "a pin on a settled ring leaves it settled, so opening it again forgives it
 
 test "a hint that was saved only with its half-played ring still counts, after Start over too" {
   tab = open_tab(first_link)
-  attempt = `{"markers":[{"gap":9},{"gap":3}],"had_hint":true}`
-  tab.store(:local, "pebble-truce-unfinished", "\{\"rrrrrrbbbb/2\":{attempt}\}")
+  store_boards(tab, [first_key], saved_board([saved_marker(9), saved_marker(3)], had_hint: true))
   tab.reload()
   expect gaps(tab) == [9, 3]
   tab.click("Start over")
@@ -176,8 +179,7 @@ test "a hint that was saved only with its half-played ring still counts, after S
 
 test "a saved board that doesn't fit its ring is dropped, and its hint with it" {
   tab = open_tab(first_link)
-  attempt = `{"markers":[{"gap":10},{"gap":3}],"had_hint":true}`
-  tab.store(:local, "pebble-truce-unfinished", "\{\"rrrrrrbbbb/2\":{attempt}\}")
+  store_boards(tab, [first_key], saved_board([saved_marker(10), saved_marker(3)], had_hint: true))
   tab.reload()
   win_first_nest(tab)
   expect advice_in(tab) == starred_truce
@@ -196,7 +198,7 @@ test "a hint outlasts a look at another nest, even if there's no room to save it
 
 test "a hint counts in a tab that hasn't heard of it yet" {
   tab = open_tab(first_link)
-  tab.store(:local, "pebble-truce-hints", `{"rrrrrrbbbb/2":"hinted"}`, is_heard: false)
+  store_debt(tab, first_key, "hinted", is_heard: false)
   win_first_nest(tab)
   expect standings_in(tab)[0] == settled
 }
@@ -310,7 +312,7 @@ fn act(tab: BrowserTab, at: Size, action: Action, edit model: Model) -> Text? {
     :step => step(tab, at, edit model)
     :solve => {
       // A star is kept once it's earned, which would hide what this truce is worth.
-      tab.store(:local, "pebble-truce-progress", none)
+      store_progress(tab, none)
       step(tab, at, edit model)
       while not is_settled(tab) { step(tab, at, edit model) }
       expect advice_in(tab).ends_with(starred) == not model.is_helped[at]
@@ -357,8 +359,7 @@ test "whatever is done in two tabs, a truce earns the star just if its try had n
   for _ in 0..60 {
     at = Size(rng.below(2))
     standing = act(tabs[at], at, actions[rng.below(actions.size)], edit model) else continue
-    expect tabs[at].stored(:local, "pebble-truce-progress")
-      == "\{\"standings\":\{\"First Thaw\":\"{standing}\"\}\}"
+    expect stored_progress(tabs[at]) == saved_progress(["First Thaw"], standing)
     earned.add(standing)
   }
 

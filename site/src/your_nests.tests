@@ -4,6 +4,10 @@ import ./test_helpers/gestures {
   advice_in, counts_in, gaps, hand_out, open_nest, owners, place_marker, standings_in, title_in,
   your_nests_in,
 }
+import ./test_helpers/saves {
+  saved_board, saved_marker, saved_progress, saved_record, store_boards, store_progress,
+  store_record,
+}
 import ./test_helpers/scarce_rings { list_every_gentle_ring_for_four }
 
 with test_tabs
@@ -119,9 +123,8 @@ test "pressing a ring opens it as it was left, and neither that nor a new try mo
 
 test "a tab that hasn't heard of another's ring or star drops neither" {
   tab = open_tab("/{small}")
-  for (key, turn) in [("rrbb/2/unaided", 7), ("bbrr/2/disputed", 8)] {
-    saved = "\{\"turn\":{turn},\"grade\":\"gentle\"\}"
-    tab.store(:local, "pebble-truce-yours/{key}", saved, is_heard: false)
+  for (name, turn) in [("rrbb/2/unaided", 7), ("bbrr/2/disputed", 8)] {
+    store_record(tab, name, saved_record(turn: turn), is_heard: false)
   }
 
   tab.press("h")
@@ -143,19 +146,15 @@ test "a ring that there's no room for stays listed, and is saved once there is" 
   expect your_nests_in(tab) == [entry(small, "★ No hints")]
 }
 
-// What the page saved for a half-played ring before there was a list.
-fn old_attempt(key: Str) -> Text {
-  "\"{key}\":" + `{"markers":[{"gap":0,"owner":"pip"},{"gap":1}],"had_hint":false}`
-}
-
-fn store_old_attempts(tab: BrowserTab, keys: [Str]) {
-  tab.store(:local, "pebble-truce-unfinished", "\{{keys.map(key => old_attempt(key)).join(",")}\}")
+// Leaves rings half played as the page did before there was a list, with no records of them.
+fn store_old_attempts(tab: BrowserTab, ring_keys: [Str]) {
+  store_boards(tab, ring_keys, saved_board([saved_marker(0, owner: "pip"), saved_marker(1)]))
 }
 
 test "a ring that was half played before there was a list is in it, and old stars are kept" {
   tab = open_tab("/")
   store_old_attempts(tab, ["rrbb/2", "bbbyrrybryrrry/2"])
-  tab.store(:local, "pebble-truce-progress", `{"standings":{"First Thaw":"unaided"}}`)
+  store_progress(tab, saved_progress(["First Thaw"], "unaided"))
   tab.reload()
   wait(1s)
   expect your_nests_in(tab) == [entry(small)] and standings_in(tab)[0] == "★ No hints"
@@ -180,8 +179,8 @@ test "old rings come last, with their own grades, and stay once they're no longe
 test "damage to what's saved loses no ring and no star, and lists nothing that can't be played" {
   tab = open_tab("/")
   store_old_attempts(tab, ["rrb/2", "rrrrbbbbyyyy/4"])
-  tab.store(:local, "pebble-truce-yours/rrbb/2/unaided", `{"turn":`)
-  tab.store(:local, "pebble-truce-yours/nonsense", `{}`)
+  store_record(tab, "rrbb/2/unaided", `{"turn":`)
+  store_record(tab, "nonsense", `{}`)
   tab.reload()
   wait(1s)
   expect your_nests_in(tab) == [entry(small, "★ No hints")]

@@ -1,16 +1,12 @@
 // Every Gentle ring for four penguins that has 12 or 16 pebbles and several colors, without
 // repeats. They came from trying every such ring.
 import test_tabs { BrowserTab }
+import ./saves { saved_record, store_record }
 
 // Lists them all, as if another tab had found them and this one hadn't heard.
 pub fn list_every_gentle_ring_for_four(tab: BrowserTab) {
   for letters in rings.words() {
-    tab.store(
-      :local,
-      "pebble-truce-yours/{letters}/4/disputed",
-      `{"grade":"gentle"}`,
-      is_heard: false,
-    )
+    store_record(tab, "{letters}/4/disputed", saved_record(), is_heard: false)
   }
 }
 

@@ -1,6 +1,7 @@
 import random
 import test_tabs { BrowserTab, css, open_tab }
 import ../test_helpers/gestures { your_nests_in }
+import ../test_helpers/saves { saved_draft, store_draft }
 
 with test_tabs
 
@@ -150,9 +151,8 @@ test "a change in another tab shows here, and ends a swap that's half done and w
 
 test "a ring can still be built if the saved one is damaged, or there's no room for it" {
   tab = open_tab("/")
-  damaged =
-    each(some(`{"letters":"rrb","flock_size":2}`), some(`{"letters":"r","flock_size":1}`), none)
-  tab.store(:local, "pebble-truce-draft", damaged)
+  damaged = each(some(saved_draft("rrb", 2)), some(saved_draft("r", 1)), none)
+  store_draft(tab, damaged)
   tab.set_storage_full(damaged is none)
   tab.reload()
   tab.click("Build")

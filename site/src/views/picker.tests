@@ -6,6 +6,7 @@ import ../test_helpers/first_nest {
 import ../test_helpers/gestures {
   advice_in, gaps, give_arc, open_nest, place_marker, standings_in, title_in,
 }
+import ../test_helpers/saves { store_progress, store_settled }
 
 with test_tabs
 
@@ -98,8 +99,7 @@ test "a truce on a homemade ring settles none of the colony's nests" {
 
 test "once every nest is settled, the page opens at the first" {
   tab = open_tab("/")
-  standings = nests.all.map(nest => "\"{nest.title}\":\"helped\"").join(",")
-  tab.store(:local, "pebble-truce-progress", "\{\"standings\":\{{standings}\}\}")
+  store_settled(tab, nests.all.size)
   tab.visit("/")
   expect title_in(tab) == first_title
   expect standings_in(tab) == List.filled(12, Text("✓ Settled"))
@@ -108,7 +108,7 @@ test "once every nest is settled, the page opens at the first" {
 test "the page can still be played if its saved progress is damaged, or there's no room for it" {
   tab = open_tab("/")
   if each(true, false) {
-    tab.store(:local, "pebble-truce-progress", `{"standings":{"First Thaw":"unai`)
+    store_progress(tab, `{"standings":{"First Thaw":"unai`)
   } else {
     tab.set_storage_full(true)
   }
