@@ -1,35 +1,11 @@
 // Only a move changes the board that a ring comes back with, whatever is pressed in any tab.
 import test_tabs { BrowserTab, open_tab }
-import ./test_helpers/first_nest { first_link, plain_truce, win_first_nest, win_first_nest_by_keys }
+import ./test_helpers/first_nest { first_link, win_first_nest, win_first_nest_by_keys }
 import ./test_helpers/gestures {
-  advice_in, gaps, give_arc, is_settled, open_nest_by_keys, owners, pins, place_marker,
-  standings_in,
+  Board, board_in, give_arc, is_settled, open_nest_by_keys, place_marker,
 }
 
 with test_tabs
-
-data Board { gaps: List<Int>, owners: Text = "??", pins: List<Text> = [] }
-
-fn board_in(tab: BrowserTab) -> Board {
-  Board { gaps: gaps(tab), owners: owners(tab), pins: pins(tab) }
-}
-
-test "Hint in an older tab keeps the later moves, and still costs the star" {
-  set_time_limit(120s)
-  older = open_tab(first_link)
-  place_marker(older, 1, 1)
-  later = open_tab(first_link)
-  place_marker(later, 2, 8)
-  later.press_in("Marker 2", "p")
-  give_arc(later, 1, "Pip")
-
-  older.click("Hint")
-  older.reload()
-  expect board_in(older) == Board { gaps: [1, 8], owners: "P?", pins: ["2"] }
-  place_marker(older, 1, 3)
-  give_arc(older, 2, "Mabel")
-  expect advice_in(older) == plain_truce and standings_in(older)[0] == "✓ Settled"
-}
 
 test "Start over at an old truce keeps another tab's board until the next move" {
   set_time_limit(120s)
@@ -48,23 +24,6 @@ test "Start over at an old truce keeps another tab's board until the next move" 
   place_marker(older, 1, 1)
   later.reload()
   expect board_in(later) == Board { gaps: [1, 3] }
-}
-
-test "Start over at an old truce keeps the hint that counted against another tab's board" {
-  set_time_limit(120s)
-  older = open_tab(first_link)
-  older.click("Hint")
-  win_first_nest(older)
-  later = open_tab(first_link)
-  place_marker(later, 1, 8)
-  give_arc(later, 1, "Pip")
-  later.click("Hint")
-
-  older.click("Start over")
-  later.reload()
-  expect board_in(later) == Board { gaps: [8, 3], owners: "P?" }
-  give_arc(later, 2, "Mabel")
-  expect advice_in(later) == plain_truce and standings_in(later)[0] == "✓ Settled"
 }
 
 // The rest leaves two tabs in each pair of states, and presses all that isn't a move in the older.

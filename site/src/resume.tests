@@ -1,7 +1,6 @@
 // Leaves a ring half played, and comes back to it.
 import test_tabs { open_tab }
-import ./test_helpers/first_nest { win_first_nest }
-import ./test_helpers/gestures { gaps, give_arc, open_nest, owners, place_marker, standings_in }
+import ./test_helpers/gestures { gaps, give_arc, open_nest, owners, place_marker }
 import ./test_helpers/saves { first_key, saved_board, saved_marker, store_boards }
 
 with test_tabs
@@ -18,17 +17,6 @@ test "a half-played ring is still there after a reload, or a look at another nes
   }
 
   expect (gaps(tab), owners(tab)) == ([6, 3], "?M")
-}
-
-test "a hint that was taken before a reload still costs the star" {
-  tab = open_tab("/")
-  hint_at = each("never", "first", "last")
-  if hint_at == "first" { tab.click("Hint") }
-  place_marker(tab, 1, 6)
-  if hint_at == "last" { tab.click("Hint") }
-  tab.reload()
-  win_first_nest(tab)
-  expect standings_in(tab)[0] == if hint_at == "never" { "★ No hints" } else { "✓ Settled" }
 }
 
 test "Undo, Redo and Start over are saved too" {

@@ -2,11 +2,12 @@
 import random
 import test_tabs { BrowserTab, css, open_tab }
 import ./test_helpers/first_nest {
-  first_link, plain_truce, starred_truce, win_first_nest, win_first_nest_by_keys,
+  first_link, first_title, plain_truce, second_title, starred_truce, win_first_nest,
+  win_first_nest_by_keys,
 }
 import ./test_helpers/gestures {
-  advice_in, gaps, give_arc, is_settled, open_nest, open_nest_by_keys, owners, pins, place_marker,
-  standings_in,
+  Board, advice_in, board_in, gaps, give_arc, is_settled, open_nest, open_nest_by_keys, owners,
+  pins, place_marker, standings_in, title_in,
 }
 import ./test_helpers/saves {
   first_key, saved_board, saved_marker, saved_progress, store_boards, store_debt, store_progress,
@@ -17,6 +18,32 @@ with test_tabs
 
 const settled = "✓ Settled"
 const starred = "★ No hints"
+
+test "a truce is remembered, with a star if there was no hint, and the next visit goes on from it" {
+  tab = open_tab("/")
+  has_hint = each(false, true)
+  if has_hint { tab.click("Hint") }
+  win_first_nest(tab)
+  expect title_in(tab) == first_title
+
+  tab.visit("/")
+  expect title_in(tab) == second_title
+  tab.click("Nests")
+  first = if has_hint { settled } else { starred }
+  expect tab.texts(css(".standing"))[..2] == [first, "In dispute"]
+  expect tab.texts(css("#settled"))[0].starts_with("1 of 12 nests settled.")
+}
+
+test "the truce's advice has the star just if that try had no hint, whatever was earned before" {
+  set_time_limit(120s)
+  tab = open_tab(first_link)
+  for (has_hint, truce) in [(false, starred_truce), (true, plain_truce), (false, starred_truce)] {
+    if has_hint { tab.click("Hint") }
+    win_first_nest(tab)
+    expect advice_in(tab) == truce
+    tab.click("Start over")
+  }
+}
 
 test "a hint before any move still counts after a reload, or a look at another nest" {
   tab = open_tab(first_link)
@@ -32,6 +59,26 @@ test "a hint before any move still counts after a reload, or a look at another n
   expect standings_in(tab)[0] == settled
 }
 
+test "a hint that was taken before a reload still costs the star" {
+  tab = open_tab("/")
+  hint_at = each("never", "first", "last")
+  if hint_at == "first" { tab.click("Hint") }
+  place_marker(tab, 1, 6)
+  if hint_at == "last" { tab.click("Hint") }
+  tab.reload()
+  win_first_nest(tab)
+  expect standings_in(tab)[0] == if hint_at == "never" { starred } else { settled }
+}
+
+test "a hint still costs the star after Undo or Start over" {
+  tab = open_tab("/")
+  place_marker(tab, 1, 6)
+  tab.click("Hint")
+  tab.click(each("Undo", "Start over"))
+  win_first_nest(tab)
+  expect standings_in(tab)[0] == settled
+}
+
 test "a hint still counts after Start over and a reload" {
   tab = open_tab(first_link)
   tab.click("Hint")
@@ -40,14 +87,6 @@ test "a hint still counts after Start over and a reload" {
   tab.reload()
   win_first_nest(tab)
   expect standings_in(tab)[0] == settled
-}
-
-test "a hint counts in another tab that already had the ring open" {
-  set_time_limit(120s)
-  (first, second) = (open_tab(first_link), open_tab(first_link))
-  first.click("Hint")
-  win_first_nest(second)
-  expect standings_in(first)[0] == settled and standings_in(second)[0] == settled
 }
 
 test "Undo after a truce goes on with the same try, and Start over begins a new one" {
@@ -85,6 +124,67 @@ test "a hint costs only its own ring the star, until that's left settled and ope
   open_nest(tab, 1)
   win_first_nest(tab)
   expect standings_in(tab)[0] == starred
+}
+
+test "a hint in another nest costs no star, and nor does one after the star is won" {
+  tab = open_tab("/?ring=rrbb&penguins=2")
+  tab.click("Hint")
+  open_nest(tab, 1)
+  win_first_nest(tab)
+  tab.click("Start over")
+  tab.click("Hint")
+  win_first_nest(tab)
+  expect standings_in(tab)[0] == starred
+}
+
+test "a nest that was settled with hints gets its star only from a truce without any" {
+  set_time_limit(120s)
+  tab = open_tab(first_link)
+  for (has_hint, standing) in [(true, settled), (true, settled), (false, starred)] {
+    tab.reload()
+    if has_hint { tab.click("Hint") }
+    win_first_nest(tab)
+    expect standings_in(tab)[0] == standing
+  }
+}
+
+test "choosing the nest that's on the table doesn't begin it again, so its hint still counts" {
+  set_time_limit(120s)
+  tab = open_tab(first_link)
+  tab.click("Hint")
+  win_first_nest(tab)
+  open_nest(tab, 1)
+  expect tab.count(css("dialog")) == 0 and advice_in(tab) == plain_truce and tab.is_enabled("Undo")
+
+  tab.click("Undo")
+  give_arc(tab, 2, "Mabel")
+  expect advice_in(tab) == plain_truce
+}
+
+// These play in two tabs.
+
+test "a hint counts in another tab that already had the ring open" {
+  set_time_limit(120s)
+  (first, second) = (open_tab(first_link), open_tab(first_link))
+  first.click("Hint")
+  win_first_nest(second)
+  expect standings_in(first)[0] == settled and standings_in(second)[0] == settled
+}
+
+test "a tab that's opened while a hint counts keeps it, though the other tab then earns the star" {
+  set_time_limit(120s)
+  first = open_tab(first_link)
+  first.click("Hint")
+  second = open_tab(first_link)
+  win_first_nest(first)
+  expect advice_in(first) == plain_truce
+
+  first.click("Start over")
+  win_first_nest(first)
+  expect advice_in(first) == starred_truce
+
+  win_first_nest(second)
+  expect advice_in(second) == plain_truce and standings_in(second)[0] == starred
 }
 
 // The first tab settles the ring with a hint, and the second then begins it again.
@@ -128,6 +228,40 @@ test "a board that a hint counted against keeps it when an old truce is begun ag
   expect advice_in(second) == plain_truce
 }
 
+test "Hint in an older tab keeps the later moves, and still costs the star" {
+  set_time_limit(120s)
+  older = open_tab(first_link)
+  place_marker(older, 1, 1)
+  later = open_tab(first_link)
+  place_marker(later, 2, 8)
+  later.press_in("Marker 2", "p")
+  give_arc(later, 1, "Pip")
+
+  older.click("Hint")
+  older.reload()
+  expect board_in(older) == Board { gaps: [1, 8], owners: "P?", pins: ["2"] }
+  place_marker(older, 1, 3)
+  give_arc(older, 2, "Mabel")
+  expect advice_in(older) == plain_truce and standings_in(older)[0] == settled
+}
+
+test "Start over at an old truce keeps the hint that counted against another tab's board" {
+  set_time_limit(120s)
+  older = open_tab(first_link)
+  older.click("Hint")
+  win_first_nest(older)
+  later = open_tab(first_link)
+  place_marker(later, 1, 8)
+  give_arc(later, 1, "Pip")
+  later.click("Hint")
+
+  older.click("Start over")
+  later.reload()
+  expect board_in(later) == Board { gaps: [8, 3], owners: "P?" }
+  give_arc(later, 2, "Mabel")
+  expect advice_in(later) == plain_truce and standings_in(later)[0] == settled
+}
+
 test "a truce in one tab doesn't forgive a hint that's shown later in another" {
   (first, second) = (open_tab(first_link), open_tab(first_link))
   first.click("Hint")
@@ -165,6 +299,8 @@ test "a pin on a settled ring leaves it settled, so opening it again forgives it
   win_first_nest(first)
   expect standings_in(first)[0] == starred
 }
+
+// These begin with something saved, or have no room to save.
 
 test "a hint that was saved only with its half-played ring still counts, after Start over too" {
   tab = open_tab(first_link)
@@ -208,46 +344,6 @@ test "opening a ring saves nothing, so it's no trouble if there's no room" {
   expect tab.stored_keys(:local) == []
 }
 
-test "the truce's advice has the star just if that try had no hint, whatever was earned before" {
-  set_time_limit(120s)
-  tab = open_tab(first_link)
-  for (has_hint, truce) in [(false, starred_truce), (true, plain_truce), (false, starred_truce)] {
-    if has_hint { tab.click("Hint") }
-    win_first_nest(tab)
-    expect advice_in(tab) == truce
-    tab.click("Start over")
-  }
-}
-
-test "a tab that's opened while a hint counts keeps it, though the other tab then earns the star" {
-  set_time_limit(120s)
-  first = open_tab(first_link)
-  first.click("Hint")
-  second = open_tab(first_link)
-  win_first_nest(first)
-  expect advice_in(first) == plain_truce
-
-  first.click("Start over")
-  win_first_nest(first)
-  expect advice_in(first) == starred_truce
-
-  win_first_nest(second)
-  expect advice_in(second) == plain_truce and standings_in(second)[0] == starred
-}
-
-test "choosing the nest that's on the table doesn't begin it again, so its hint still counts" {
-  set_time_limit(120s)
-  tab = open_tab(first_link)
-  tab.click("Hint")
-  win_first_nest(tab)
-  open_nest(tab, 1)
-  expect tab.count(css("dialog")) == 0 and advice_in(tab) == plain_truce and tab.is_enabled("Undo")
-
-  tab.click("Undo")
-  give_arc(tab, 2, "Mabel")
-  expect advice_in(tab) == plain_truce
-}
-
 // The rest plays the first nest at random in two tabs, and judges each truce by a plain model.
 
 type Happening = hint | truce | new_try
@@ -269,14 +365,14 @@ fn Model.has_hint_counting(self) -> Bool {
 
 fn is_at_start(tab: BrowserTab) -> Bool { (gaps(tab), owners(tab)) == ([0, 3], "??") }
 
-fn Model.note_move(edit self, tab: BrowserTab, at: Size) {
+fn Model.log_move(edit self, tab: BrowserTab, at: Size) {
   if @has_hint_counting() { @is_helped[at] = true }
   @is_left_settled = is_settled(tab)
   @was_last_helped = @is_helped[at] and not @is_left_settled
   if @is_left_settled { @log.push(:truce) }
 }
 
-fn Model.note_new_try(edit self, tab: BrowserTab, at: Size) {
+fn Model.log_new_try(edit self, tab: BrowserTab, at: Size) {
   expect is_at_start(tab) and tab.is_disabled("Undo") and tab.is_disabled("Redo")
   @log.push(:new_try)
   (@is_left_settled, @is_helped[at]) = (false, false)
@@ -291,7 +387,7 @@ fn step(tab: BrowserTab, at: Size, edit model: Model) {
     else => tab.press_in(css("#arc-2"), "delete")
   }
 
-  model.note_move(tab, at)
+  model.log_move(tab, at)
 }
 
 type Action = hint | step | solve | undo | redo | start_over | reload | hint_elsewhere
@@ -328,9 +424,9 @@ fn act(tab: BrowserTab, at: Size, action: Action, edit model: Model) -> Text? {
       if tab.is_disabled(button) { return none }
       tab.press_in(button, "enter")
       if action == :start_over and was_settled {
-        model.note_new_try(tab, at)
+        model.log_new_try(tab, at)
       } else {
-        model.note_move(tab, at)
+        model.log_move(tab, at)
       }
     }
     :reload | :hint_elsewhere => {
@@ -343,7 +439,7 @@ fn act(tab: BrowserTab, at: Size, action: Action, edit model: Model) -> Text? {
       }
 
       model.is_helped[at] = model.was_last_helped
-      if model.is_left_settled { model.note_new_try(tab, at) }
+      if model.is_left_settled { model.log_new_try(tab, at) }
     }
   }
 

@@ -55,6 +55,12 @@ pub fn hand_out(tab: BrowserTab, initials: Str) {
   for at in 0..initials.size { tab.press_in(css("#arc-{at + 1}"), initials[at..at + 1]) }
 }
 
+pub data Board { gaps: List<Int>, owners: Text = "??", pins: List<Text> = [] }
+
+pub fn board_in(tab: BrowserTab) -> Board {
+  Board { gaps: gaps(tab), owners: owners(tab), pins: pins(tab) }
+}
+
 // Drags an arc over something, and keeps hold of it.
 pub fn carry_arc(tab: BrowserTab, arc: Int, selector: Str) {
   tab.hover(arc_tag(arc))
