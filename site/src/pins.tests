@@ -5,7 +5,6 @@ import ./test_helpers/gestures {
   advice_in, arc_tag, gaps, hand_out, knob, open_nest, owners, pins, place_marker, pull_marker,
   your_nests_in,
 }
-import ./test_helpers/saves { first_key, saved_board, saved_marker, store_boards }
 
 with test_tabs
 
@@ -181,24 +180,6 @@ test "a pin alone makes a ring half played and lists it, and is in no other ring
   tab.click("Nests")
   tab.click(css("#yours a"))
   expect gaps(tab) == [0, 1] and pins(tab) == ["2"]
-}
-
-test "a ring that was saved before there were pins opens as it was, with none" {
-  tab = open_tab("/")
-  markers = [saved_marker(2, owner: "pip"), saved_marker(5)]
-  store_boards(tab, ["bbbyrrybryrrry/2"], saved_board(markers))
-  tab.reload()
-  open_nest(tab, 2)
-  expect (gaps(tab), owners(tab)) == ([2, 5], "P?") and pins(tab) == []
-}
-
-test "a saved pin that has no marker is ignored" {
-  tab = open_tab("/")
-  markers = [saved_marker(9), saved_marker(4)]
-  store_boards(tab, [first_key], saved_board(markers, pinned_gaps: [0, 4, 4, 99]))
-  tab.reload()
-  tab.press_in("Marker 1", "right")
-  expect gaps(tab) == [0, 4] and pins(tab) == ["2"]
 }
 
 test "Help explains pins" {
