@@ -4,7 +4,7 @@ import test_tabs { css, open_tab }
 import ./rules/nests
 import ./test_helpers/first_nest { first_link, first_title, second_title, win_first_nest }
 import ./test_helpers/gestures {
-  advice_in, gaps, open_nest_by_keys, owners, place_marker, title_in,
+  advice_in, gaps, open_nest_by_keys, owners, place_marker, standings_in, title_in,
 }
 import ./test_helpers/saves { store_settled }
 
@@ -38,6 +38,14 @@ test "a reload stays on a nest that's being replayed, and a fresh visit goes on 
   win_first_nest(tab)
   expect advice_in(tab).ends_with("★ No hints")
   expect title_in(open_tab("/")) == second_title
+}
+
+test "once every nest is settled, the page opens at the first" {
+  tab = open_tab("/")
+  store_settled(tab, nests.all.size)
+  tab.visit("/")
+  expect title_in(tab) == first_title
+  expect standings_in(tab) == List.filled(12, Text("✓ Settled"))
 }
 
 test "a ring's link keeps its other parameters, and the plain address loses them" {

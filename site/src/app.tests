@@ -1,9 +1,10 @@
+// The page as a whole.
 import test_tabs { css, open_tab }
 import ./test_helpers/first_nest {
   first_title, plain_truce, second_title, starred_truce, win_first_nest,
 }
 import ./test_helpers/gestures {
-  advice_in, arc_tag, gaps, give_arc, open_nest, owners, pins, pull_marker, title_in, your_nests_in,
+  advice_in, gaps, give_arc, open_nest, owners, pins, pull_marker, title_in, your_nests_in,
 }
 import ./test_helpers/saves {
   first_key, saved_board, saved_marker, saved_progress, saved_record, store_boards, store_debt,
@@ -43,15 +44,6 @@ test "a truce leads to the next nest, which starts afresh, and Back returns" {
   expect title_in(tab) == first_title
 }
 
-test "a link's ring is solved for its allowance, and gets that many markers" {
-  tab = open_tab("/?ring=rrrbbbyyy&penguins=3")
-  expect title_in(tab) == "A Gentle Nest"
-  expect tab.texts(css("#goal")) == ["Share every color equally among 3 penguins with 6 cuts"]
-  expect tab.count(css(".marker")) == 6
-  expect tab.texts(css(".name")) == ["Pip", "Mabel", "Gus"]
-  expect tab.count(css(".toast")) == 0
-}
-
 test "going Back in the middle of a drag ends the drag" {
   tab = open_tab("/")
   win_first_nest(tab)
@@ -62,20 +54,6 @@ test "going Back in the middle of a drag ends the drag" {
   tab.back()
   tab.pointer_up()
   expect gaps(tab) == [0, 3]
-}
-
-test "the largest nest fits a phone, where a finger can give away an arc" {
-  tab = open_tab("/?ring=rryryyyrbryybryrbrrbbrbybrrb&penguins=4")
-  tab.resize(360, 780)
-  expect not tab.overflows_horizontally(css("main"))
-  for box in tab.bounding_boxes(css("nav, #board, .claimant, .controls")) {
-    expect box.x + box.width <= 360.0 and box.y + box.height <= 780.0
-  }
-
-  tab.finger_down(arc_tag(1), 3.0, 6.0)
-  tab.finger_move(css("#penguin-tilly"), 40.0, 100.0)
-  tab.finger_up()
-  expect owners(tab) == "T??????"
 }
 
 test "a browser's saved standings, hints, boards and nests all still open" {

@@ -1,4 +1,4 @@
-// What the page says of a link that can't be played.
+// What a link opens, and what the page says of one that can't be played.
 import random
 import test_tabs { css, open_tab }
 import ./test_helpers/first_nest { first_link, first_title }
@@ -9,6 +9,15 @@ with test_tabs
 const damaged = "That link is damaged, so here’s another nest."
 const uneven = "That ring can’t be shared equally, so here’s another nest."
 const too_many_cuts = "That ring takes over 8 cuts, so here’s another nest."
+
+test "a link's ring is solved for its allowance, and gets that many markers" {
+  tab = open_tab("/?ring=rrrbbbyyy&penguins=3")
+  expect title_in(tab) == "A Gentle Nest"
+  expect tab.texts(css("#goal")) == ["Share every color equally among 3 penguins with 6 cuts"]
+  expect tab.count(css(".marker")) == 6
+  expect tab.texts(css(".name")) == ["Pip", "Mabel", "Gus"]
+  expect tab.count(css(".toast")) == 0
+}
 
 test "a link that can't be played says why, and opens a nest that can" {
   (query, notice) = each(

@@ -1,6 +1,6 @@
 // The whole game has to be in sight on a phone, either way up.
 import random
-import test_tabs { BoundingBox, BrowserTab, css, open_blank_tab, wait }
+import test_tabs { BoundingBox, BrowserTab, css, open_blank_tab, open_tab, wait }
 import ./rules/nests
 import ./rules/ring { Color, Penguin, max_pebbles }
 import ./test_helpers/first_nest { second_title, win_first_nest }
@@ -97,6 +97,20 @@ test "sideways, an arc can be dragged to each penguin, and turning the phone kee
   tab.resize(upright.width, upright.height)
   expect (gaps(tab), owners(tab)) == (before, "PMGT???")
   _ = expect_in_sight(tab, upright, 4)
+}
+
+test "the largest nest fits a phone, where a finger can give away an arc" {
+  tab = open_tab("/?ring=rryryyyrbryybryrbrrbbrbybrrb&penguins=4")
+  tab.resize(360, 780)
+  expect not tab.overflows_horizontally(css("main"))
+  for box in tab.bounding_boxes(css("nav, #board, .claimant, .controls")) {
+    expect box.x + box.width <= 360.0 and box.y + box.height <= 780.0
+  }
+
+  tab.finger_down(arc_tag(1), 3.0, 6.0)
+  tab.finger_move(css("#penguin-tilly"), 40.0, 100.0)
+  tab.finger_up()
+  expect owners(tab) == "T??????"
 }
 
 test "four penguins who are short of five colors are in sight until the truce" {

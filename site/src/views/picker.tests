@@ -1,10 +1,10 @@
 import test_tabs { css, open_tab }
 import ../rules/nests
-import ../test_helpers/first_nest { first_title, starred_truce, win_first_nest }
+import ../test_helpers/first_nest { starred_truce, win_first_nest }
 import ../test_helpers/gestures {
   advice_in, gaps, give_arc, open_nest, place_marker, standings_in, title_in,
 }
-import ../test_helpers/saves { store_progress, store_settled }
+import ../test_helpers/saves { store_progress }
 
 with test_tabs
 
@@ -47,14 +47,6 @@ test "a truce on a homemade ring settles none of the colony's nests" {
   win_first_nest(tab)
   expect standings_in(tab) == List.filled(12, Text("In dispute"))
   expect tab.is_visible("Another nest")
-}
-
-test "once every nest is settled, the page opens at the first" {
-  tab = open_tab("/")
-  store_settled(tab, nests.all.size)
-  tab.visit("/")
-  expect title_in(tab) == first_title
-  expect standings_in(tab) == List.filled(12, Text("✓ Settled"))
 }
 
 test "the page can still be played if its saved progress is damaged, or there's no room for it" {
