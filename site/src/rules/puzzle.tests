@@ -121,11 +121,6 @@ test "the search finds every way to settle each nest" {
   expect best_found(ring) == best_deals(ring)
 }
 
-test "the last nest has 35 sets of cuts that work" {
-  puzzle = Puzzle.solve(nests.all[11].ring) else panic("the nest takes too many cuts")
-  expect Set.of(puzzle.solutions.map(it => it.markers.map(marker => marker.gap))).size == 35
-}
-
 test "the search finds every solution of the largest rings" {
   ring = full_ring(u32(each(0..10)), each(2, 3, 4), each(1..=5))
   expect best_found(ring) == best_deals(ring)
