@@ -2,9 +2,9 @@ import ./samples { divided }
 
 test "each penguin's pebbles are counted by color" {
   division = divided("rrrrbbyy", 2, [(7, :pip), (3, :mabel), (5, none)])
-  expect Color.all.map(color => held(division, :pip, color)) == [3, 0, 1, 0, 0]
-  expect Color.all.map(color => held(division, :mabel, color)) == [1, 1, 0, 0, 0]
-  expect Color.all.map(color => held(division, none, color)) == [0, 1, 1, 0, 0]
+  expect Color.all.map(color => count_owned(division, :pip, color)) == [3, 0, 1, 0, 0]
+  expect Color.all.map(color => count_owned(division, :mabel, color)) == [1, 1, 0, 0, 0]
+  expect Color.all.map(color => count_owned(division, none, color)) == [0, 1, 1, 0, 0]
 }
 
 test "a penguin's share may come in several arcs" {

@@ -3,7 +3,7 @@
 must not panic
 
 import ./division { Division, Marker, only_markers_change_hands }
-import ./fairness { fair_means_all_are_served, held, is_fair }
+import ./fairness { count_owned, fair_means_all_are_served, is_fair }
 import ./ring { Color, Penguin, Ring, Share, max_pebbles }
 
 part proofs/naming

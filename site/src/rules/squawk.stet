@@ -2,7 +2,7 @@
 must not panic
 
 import ./division { Division }
-import ./fairness { held, is_fair }
+import ./fairness { count_owned, is_fair }
 import ./ring { Color, Penguin }
 import ./round { Round, Step }
 
@@ -10,10 +10,13 @@ pub type Mood = short | overloaded | content
 
 // A shortage matters more to a penguin than having too many of another color.
 pub fn mood_of(division: Division, penguin: Penguin) -> Mood {
-  claim (result == :short)
-    == any color: Color { held(division, penguin, color) < division.ring.share(color) }
-  claim (result == :content)
-    == every color: Color { held(division, penguin, color) == division.ring.share(color) }
+  claim (result == :short) == any color: Color {
+    count_owned(division, penguin, color) < division.ring.share(color)
+  }
+
+  claim (result == :content) == every color: Color {
+    count_owned(division, penguin, color) == division.ring.share(color)
+  }
 
   if Color.all.any(color => surplus(division, penguin, color) < 0) { return :short }
   if Color.all.any(color => surplus(division, penguin, color) > 0) { return :overloaded }
@@ -21,7 +24,7 @@ pub fn mood_of(division: Division, penguin: Penguin) -> Mood {
 }
 
 fn surplus(division: Division, penguin: Penguin, color: Color) -> Int {
-  held(division, penguin, color) - division.ring.share(color)
+  count_owned(division, penguin, color) - division.ring.share(color)
 }
 
 pub proof fn fair_just_when_all_are_content(division: Division) {

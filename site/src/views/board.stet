@@ -7,8 +7,8 @@ import ../state/hand
 import ./arc { Arc }
 import ./marker { CutMarker, FreeGaps, HintedGap }
 
-live division = hand.shown
-live layout = Layout { pebble_count: @division.ring.pebbles.size }
+live shown = hand.shown
+live layout = Layout { pebble_count: @shown.ring.pebbles.size }
 
 pub view Board() {
   <svg id="board" viewBox={@layout.view_box()} role="group" aria-label="The nest">
@@ -25,11 +25,11 @@ pub view Board() {
     >
       <Egg is_hatched={game.is_won}/>
     </g>
-    for arc in 0..@division.markers.size { <Arc layout={@layout} arc={arc}/> }
-    <Rim pebbles={@division.ring.pebbles}/>
+    for arc in 0..@shown.markers.size { <Arc layout={@layout} arc={arc}/> }
+    <Rim pebbles={@shown.ring.pebbles}/>
     <HintedGap layout={@layout}/>
     <FreeGaps layout={@layout}/>
-    for at, marker in @division.markers key at {
+    for at, marker in @shown.markers key at {
       <CutMarker layout={@layout} marker={at} gap={marker.gap}/>
     }
   </svg>

@@ -10,7 +10,7 @@ import ../state/game
 import ../state/hand
 import ../state/hint_cost
 
-live division = game.round.division
+live played = game.round.division
 
 pub view Controls() {
   <div class="controls" class.won={game.is_won}>
@@ -36,7 +36,7 @@ pub view Controls() {
       </button>
       if not game.is_won {
         <button on.click={game.ask_for_hint()}><Icon name={icons.lightbulb}/>"Hint"</button>
-      } else if nests.following(@division.ring) is some(next) {
+      } else if nests.following(@played.ring) is some(next) {
         <a class="button primary" href={address.link_to(next.ring)}>
           "Next nest"<Icon name={icons.arrow_right}/>
         </a>
@@ -59,7 +59,7 @@ fn advice() -> Text {
   if hand.is_on_pin and hand.held_marker is some(marker) { return "Marker {marker + 1} is pinned." }
 
   if game.is_won {
-    truce = "Truce! Everyone has {list_colors(color => @division.ring.share(color))}."
+    truce = "Truce! Everyone has {list_colors(color => @played.ring.share(color))}."
     standing = earned(game.is_won, hint_cost.had_hint)
     return if standing == :unaided { "{truce} {standing.label}" } else { truce }
   }
@@ -69,9 +69,9 @@ fn advice() -> Text {
   match hand.held {
     some(:marker(marker)) => "Choose a gap for marker {marker + 1}."
     some(:arc(_)) => "Give this arc to a penguin, or to the egg to leave it in the nest."
-    none if @division.markers.all(marker => marker.owner is not none) =>
+    none if @played.markers.all(marker => marker.owner is not none) =>
       "It’s all handed out, but not fairly. Keep sliding the markers, or swap some arcs."
-    none if @division.markers.size > @division.ring.flock_size =>
+    none if @played.markers.size > @played.ring.flock_size =>
       "Slide the markers, then drag each arc to a penguin. Someone will need more than one."
     none => "Slide the markers round the ring, then drag each arc to a penguin."
   }

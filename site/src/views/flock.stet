@@ -1,21 +1,21 @@
 // The penguins who stand round the nest, with what each one has and says.
 import ../art/pebble { PebbleIcon }
 import ../art/penguin { Portrait }
-import ../rules/fairness { held }
+import ../rules/fairness { count_owned }
 import ../rules/ring { Color, Penguin }
 import ../rules/squawk { mood_of, remark_of }
 import ../state/game
 import ../state/hand
 
-live division = hand.shown
+live shown = hand.shown
 
 pub view Flock() {
-  for penguin in @division.ring.flock() { <Claimant penguin={penguin}/> }
+  for penguin in @shown.ring.flock() { <Claimant penguin={penguin}/> }
 }
 
 view Claimant(penguin: Penguin) {
-  live mood = mood_of(@division, penguin)
-  live remark = remark_of(@division, penguin)
+  live mood = mood_of(@shown, penguin)
+  live remark = remark_of(@shown, penguin)
 
   <section
     id="penguin-{penguin.name}"
@@ -29,11 +29,11 @@ view Claimant(penguin: Penguin) {
       <span class="name">{penguin.label}</span>
     </div>
     <div class="tallies">
-      for color in @division.ring.colors() {
+      for color in @shown.ring.colors() {
         <Tally
           color={color}
-          count={held(@division, penguin, color)}
-          share={@division.ring.share(color)}
+          count={count_owned(@shown, penguin, color)}
+          share={@shown.ring.share(color)}
         />
       }
     </div>

@@ -68,7 +68,7 @@ proof fn fair_division_is_a_deal(division: Division) {
   each_change_of_hands_takes_a_marker(division, deal, names, 0)
   prove every number in 0..ring.flock_size {
     every color: Color {
-      dealt(ring.pebbles, deal, 0, number, color) == held(division, names[number], color)
+      dealt(ring.pebbles, deal, 0, number, color) == count_owned(division, names[number], color)
     }
   } by {
     dealt_is_held(division.handout(), ring.pebbles, deal, 0, number, names[number], color)
