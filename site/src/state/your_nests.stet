@@ -7,7 +7,7 @@ import storage
 import worker
 import widgets/toasts
 import ../rules/grade { Grade }
-import ../rules/listing { Note, entries_from }
+import ../rules/listing { Record, entries_from }
 import ../rules/nests
 import ../rules/puzzle { Puzzle }
 import ../rules/ring { Ring }
@@ -20,21 +20,21 @@ const prefix = "pebble-truce-yours/"
 data Saved { turn: Size = 0, grade: Grade? = none }
 Saved is Json { is_saved = true }
 
-var notes = read_notes()
+var records = read_records()
 
-// The notes that there has been no room for, by their keys.
-var unsaved = Map<Text, Note>()
+// The records that there has been no room for, by their keys.
+var unsaved = Map<Text, Record>()
 
 live other_tabs = storage.watch(prefix, on.outside_change: catch_up())
 
-// Rings that were left half played before there was a list have no notes, so they come last.
+// Rings that were left half played before there was a list have no records, so they come last.
 live half_played =
-  unfinished.rings.filter(ring => nests.position_of(ring) is none).map(ring => Note { ring })
+  unfinished.rings.filter(ring => nests.position_of(ring) is none).map(ring => Record { ring })
 
 // Only damaged storage can name a ring that takes too many cuts.
 var refused = Set<Ring>()
 
-pub live entries = entries_from(@notes + @half_played).filter(it => not @refused.has(it.ring))
+pub live entries = entries_from(@records + @half_played).filter(it => not @refused.has(it.ring))
 pub live settled_count = @entries.count(entry => entry.standing != :disputed)
 
 live first_ungraded: Ring? = @entries.first_where(entry => entry.grade is none)?.ring
@@ -48,7 +48,11 @@ task grade_old_rings {
   grade = answer else Puzzle.solve(ring)?.grade
   catch_up()
   entry = @entries.first_where(it => it.ring == ring) else return
-  if grade is none { @refused.add(ring) } else { keep(Note { ..entry, grade }) }
+  if grade is none {
+    @refused.add(ring)
+  } else {
+    keep(Record { ring, standing: entry.standing, turn: entry.turn, grade })
+  }
 }
 
 // Lists a ring first, unless it's one of the twelve. It keeps any better standing that it has.
@@ -56,8 +60,8 @@ pub fn put_first(puzzle: Puzzle, standing: Standing = :disputed) {
   if nests.position_of(puzzle.ring) is not none { return }
 
   catch_up()
-  last_turn = @notes.map(note => note.turn).max() else 0
-  keep(Note { ring: puzzle.ring, standing, turn: last_turn + 1, grade: puzzle.grade })
+  last_turn = @records.map(record => record.turn).max() else 0
+  keep(Record { ring: puzzle.ring, standing, turn: last_turn + 1, grade: puzzle.grade })
 }
 
 pub fn latest_rings() -> List<Ring> {
@@ -65,13 +69,13 @@ pub fn latest_rings() -> List<Ring> {
   @entries.map(entry => entry.ring)
 }
 
-// A tab that has been asleep may not have heard of another's notes yet.
-fn catch_up() { @notes = read_notes() + @unsaved.values() }
+// A tab that has been asleep may not have heard of another's records yet.
+fn catch_up() { @records = read_records() + @unsaved.values() }
 
-fn keep(note: Note) {
+fn keep(record: Record) {
   had_room = @unsaved.is_empty()
-  @notes.push(note)
-  @unsaved["{prefix}{note.ring.key()}/{note.standing.name}"] = note
+  @records.push(record)
+  @unsaved["{prefix}{record.ring.key()}/{record.standing.name}"] = record
   @unsaved.retain((key, it) => {
     not Storage.set(:local, key, json.encode(Saved { turn: it.turn, grade: it.grade }))
   })
@@ -81,13 +85,13 @@ fn keep(note: Note) {
   }
 }
 
-fn read_notes() -> List<Note> { Storage.keys(:local).filter_map(key => read_note(key)) }
+fn read_records() -> List<Record> { Storage.keys(:local).filter_map(key => read_record(key)) }
 
 // The key alone gives the ring and its standing, so they outlast any damage to what's under it.
-fn read_note(key: Str) -> Note? {
+fn read_record(key: Str) -> Record? {
   (ring_key, standing_name) = (try key.strip_prefix(prefix)).cut_last('/')
   saved = json.try_decode<Saved>(try Storage.get(:local, key)) else Saved {}
-  Note {
+  Record {
     ring: try Ring.from_key(ring_key),
     standing: try Standing.from_name(try standing_name),
     turn: saved.turn,
