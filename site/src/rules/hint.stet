@@ -1,4 +1,6 @@
 // Suggests one step toward the solution that's nearest to what the player has done so far.
+//
+// This file has the code that runs. hint_spec.stet defines the terms that its claims use.
 must not panic
 
 import ./division { Division, Marker }
@@ -6,103 +8,9 @@ import ./fairness { is_fair }
 import ./puzzle { is_solution }
 import ./round { Round, Step }
 
-part proofs/nearest
+part hint_spec, proofs/nearest, proofs/truce
 
 pub data Hint { step: Step, solution: Division }
-
-// A marker goes from a gap that the solution doesn't cut to a free one that it does. An arc is only
-// handed over once the cuts are the solution's, and goes to the penguin who has it there. A pin
-// only comes out of a gap that the solution doesn't cut.
-spec fn belongs_to(solution: Division, step: Step, division: Division) -> Bool {
-  match step {
-    :move(marker, gap) => marker < division.markers.size
-      and not solution.is_cut_at(division.markers[marker].gap)
-      and solution.is_cut_at(gap)
-      and not division.is_cut_at(gap)
-    :give(arc, owner) => arc < division.markers.size
-      and division.markers[arc].owner != owner
-      and solution.markers.any(it => it.gap == division.markers[arc].gap and it.owner == owner)
-      and has_cuts_of(division, solution)
-      and has_cuts_of(solution, division)
-    :pin(_) => false
-    :unpin(marker) =>
-      marker < division.markers.size and not solution.is_cut_at(division.markers[marker].gap)
-  }
-}
-
-spec fn has_cuts_of(a: Division, b: Division) -> Bool {
-  every marker in b.markers { a.is_cut_at(marker.gap) }
-}
-
-// How many of the player's pins are in gaps that a solution doesn't cut.
-spec fn pins_lost(solution: Division, round: Round) -> Int {
-  round.pins.count(gap => not solution.is_cut_at(gap))
-}
-
-spec fn keeps_pins(solution: Division, round: Round) -> Bool {
-  every gap in round.pins { solution.is_cut_at(gap) }
-}
-
-// How many of the player's cuts a solution has too.
-spec fn cuts_kept(solution: Division, division: Division) -> Int {
-  division.markers.count(marker => solution.is_cut_at(marker.gap))
-}
-
-// How many of the player's arcs begin where one of a solution's does, and have the same owner.
-spec fn gifts_kept(solution: Division, division: Division) -> Int {
-  division.markers.count(marker => solution.markers.has(marker))
-}
-
-spec fn keeps_as_much(a: Division, b: Division, division: Division) -> Bool {
-  cuts_kept(a, division) > cuts_kept(b, division)
-    or (cuts_kept(a, division) == cuts_kept(b, division)
-      and gifts_kept(a, division) >= gifts_kept(b, division))
-}
-
-spec fn is_as_near(a: Division, b: Division, round: Round) -> Bool {
-  pins_lost(a, round) < pins_lost(b, round)
-    or (pins_lost(a, round) == pins_lost(b, round) and keeps_as_much(a, b, round.division))
-}
-
-// These three are about all the solutions that there are, and not just those that the search found.
-spec fn is_nearest(solution: Division, round: Round) -> Bool {
-  every other: Division {
-    if is_solution(other, round.puzzle.ring, round.puzzle.allowance) {
-      is_as_near(solution, other, round)
-    }
-  }
-}
-
-spec fn pins_will_work(round: Round) -> Bool {
-  any other: Division {
-    is_solution(other, round.puzzle.ring, round.puzzle.allowance) and keeps_pins(other, round)
-  }
-}
-
-spec fn cuts_will_work(round: Round) -> Bool {
-  any other: Division {
-    is_solution(other, round.puzzle.ring, round.puzzle.allowance)
-      and has_cuts_of(other, round.division)
-  }
-}
-
-// Whether moving a marker to this gap makes a truce, with every arc's owner left as it is.
-spec fn is_winning_slide(division: Division, marker: Size, gap: Size) -> Bool {
-  marker < division.markers.size
-    and gap < division.ring.pebbles.size
-    and is_fair(division.moved(marker, gap))
-    and every arc, it in division.markers {
-      division.moved(marker, gap).markers[arc].owner == it.owner
-    }
-}
-
-spec fn has_winning_slide(round: Round) -> Bool {
-  any marker: Size {
-    any gap: Size {
-      is_winning_slide(round.division, marker, gap) and not round.is_pinned(marker)
-    }
-  }
-}
 
 pub fn hint_for(round: Round) -> Hint? {
   claim terminates
@@ -153,25 +61,6 @@ pub fn hint_for(round: Round) -> Hint? {
   Hint { step, solution }
 }
 
-// Whether one move puts every cut where the solution has it, and every arc with the right penguin.
-spec fn is_one_move_from(solution: Division, division: Division) -> Bool {
-  solution.ring == division.ring and any marker: Size {
-    any gap: Size {
-      belongs_to(solution, :move(marker, gap), division)
-        and gifts_kept(solution, division.moved(marker, gap)) == division.markers.size
-    }
-  }
-}
-
-spec fn is_best_found(solution: Division, round: Round) -> Bool {
-  round.puzzle.solutions.has(solution) and every found in round.puzzle.solutions {
-    is_as_near(solution, found, round)
-      and if is_as_near(found, solution, round) and is_one_move_from(found, round.division) {
-        is_one_move_from(solution, round.division)
-      }
-  }
-}
-
 // Among solutions that are equally near, it's the one whose next move does the most good.
 fn nearest_solution(round: Round) -> Division {
   claim is_best_found(result, round)
@@ -210,20 +99,6 @@ fn next_unpin(round: Round, solution: Division) -> Step? {
 
   markers = round.division.markers
   :unpin(try markers.find_where(it => round.pins.has(it.gap) and not solution.is_cut_at(it.gap)))
-}
-
-// No other move toward the solution would leave more arcs with the right penguins.
-spec fn is_best_move(solution: Division, division: Division, marker: Size, gap: Size) -> Bool {
-  solution.ring == division.ring
-    and belongs_to(solution, :move(marker, gap), division)
-    and every other: Size {
-      every to: Size {
-        if belongs_to(solution, :move(other, to), division) {
-          gifts_kept(solution, division.moved(other, to))
-            <= gifts_kept(solution, division.moved(marker, gap))
-        }
-      }
-    }
 }
 
 // Sends a marker that's out of place to a gap that needs one.
@@ -308,34 +183,3 @@ fn next_gift(division: Division, solution: Division) -> Step? {
 
 // How far apart two gaps are, the short way round a ring of this size.
 fn distance(a: Size, b: Size, size: Size) -> Int { min((a - b).abs(), size - (a - b).abs()) }
-
-// The most hints that it can still take: one for each pin to take out, one for each marker to move,
-// and one for each arc to give.
-spec fn hints_left(round: Round, solution: Division) -> Int {
-  moves = round.puzzle.allowance - cuts_kept(solution, round.division)
-  gifts = round.puzzle.allowance - if moves == 0 { gifts_kept(solution, round.division) } else { 0 }
-  pins_lost(solution, round) + moves + gifts
-}
-
-// Following the hints never goes round in circles. It reaches a truce in at most two for each cut,
-// and one for each pin that has to come out.
-pub proof fn hints_lead_to_a_truce(round: Round) {
-  claim if hint_for(round) is some(hint) {
-    hints_left(round, hint.solution) >= 1
-      and hints_left(round, hint.solution)
-        <= 2 * round.puzzle.allowance + pins_lost(hint.solution, round)
-      and if hint_for(round.after(hint.step)) is some(next) {
-        hints_left(round.after(hint.step), next.solution) < hints_left(round, hint.solution)
-      }
-  }
-
-  if hint_for(round) is some(hint) {
-    step_comes_nearer(round, hint.step, hint.solution)
-    pins_lost_after(round, hint.step, hint.solution)
-    if hint_for(round.after(hint.step)) is some(next) {
-      pins_lost_after(round, hint.step, next.solution)
-      prove is_as_near(hint.solution, next.solution, round)
-      prove is_as_near(next.solution, hint.solution, round.after(hint.step))
-    }
-  }
-}
