@@ -12,6 +12,27 @@ part hint_spec, proofs/nearest, proofs/truce
 
 pub data Hint { step: Step, solution: Division }
 
+// How much of the player's board a solution keeps. Greater is nearer, and each field counts for
+// more than all those after it. The pins come first, since the player is sure of them.
+data Nearness {
+  pins: Int,
+  cuts: Int,
+  gifts: Int,  // Arcs that begin at one of the solution's cuts, and are with the right penguin.
+}
+
+Nearness is Ordered
+
+// How much good a move does. Greater is better, and each field counts for more than all those after
+// it. The first two are needed because a hop can take an arc from its owner.
+data Merit {
+  gifts: Int,  // The arcs that it leaves with the right penguins.
+  keeps_owners: Bool,
+  earliness: Int,  // Minus the marker's index, so that the first marker wins.
+  shortness: Int,  // Minus the distance that it goes, so that the nearest gap wins.
+}
+
+Merit is Ordered
+
 pub fn hint_for(round: Round) -> Hint? {
   claim terminates
   claim (result is none) == is_fair(round.division)
@@ -70,22 +91,34 @@ fn nearest_solution(round: Round) -> Division {
   nearest.max_by(it => merit_of_next_move(round.division, it)) else never
 }
 
-// The player is sure of the pins, so they count for more than all the rest.
-fn nearness(round: Round, solution: Division) -> (Int, Int, Int) {
-  claim result.0 == -pins_lost(solution, round)
-  claim (result.1, result.2) == likeness(round.division, solution)
+fn nearness(round: Round, solution: Division) -> Nearness {
+  claim result.pins == round.pins.size - pins_lost(solution, round)
+  claim result.cuts == cuts_kept(solution, round.division)
+  claim result.gifts == gifts_kept(solution, round.division)
 
-  (cuts, gifts) = likeness(round.division, solution)
-  (-round.pins.count(gap => not solution.is_cut_at(gap)), cuts, gifts)
+  Nearness {
+    pins: round.pins.count(gap => solution.is_cut_at(gap)),
+    cuts: round.division.markers.count(marker => solution.is_cut_at(marker.gap)),
+    gifts: count_gifts(round.division, solution),
+  }
 }
 
-// Cuts in the right places count for most, and then arcs that are with the right penguins.
-fn likeness(division: Division, solution: Division) -> (Int, Int) {
-  claim result == (cuts_kept(solution, division), gifts_kept(solution, division))
+fn count_gifts(division: Division, solution: Division) -> Int {
+  claim result == gifts_kept(solution, division)
 
-  cuts = division.markers.count(marker => solution.is_cut_at(marker.gap))
-  gifts = division.markers.count(marker => solution.markers.has(marker))
-  (cuts, gifts)
+  division.markers.count(marker => solution.markers.has(marker))
+}
+
+// If the cuts are already a solution's, there's no move to tell it apart from another.
+const no_move = Merit { gifts: 0, keeps_owners: true, earliness: 0, shortness: 0 }
+
+fn merit_of_next_move(division: Division, solution: Division) -> Merit {
+  require division.ring == solution.ring, division.markers.size == solution.markers.size
+  claim result.gifts <= division.markers.size
+  claim (result.gifts == division.markers.size) == is_one_move_from(solution, division)
+
+  some(:move(marker, gap)) = next_move(division, solution) else return no_move
+  merit(division, solution, marker, gap)
 }
 
 // Frees a pinned marker that's out of place.
@@ -119,21 +152,6 @@ fn next_move(division: Division, solution: Division) -> Step? {
   :move(marker, gap)
 }
 
-// A hop can take an arc from its owner. So what counts most is the arcs that a move leaves with the
-// right penguins, and then that it changes no owner. Failing those, the first marker goes to the
-// nearest gap.
-type Merit = (Int, Bool, Int, Int)
-
-fn merit(division: Division, solution: Division, marker: Size, gap: Size) -> Merit {
-  require marker < division.markers.size, gap < division.ring.pebbles.size
-  claim result.0 == gifts_kept(solution, division.moved(marker, gap))
-
-  after = division.moved(marker, gap)
-  keeps_owners = after.markers.map(it => it.owner) == division.markers.map(it => it.owner)
-  way = distance(division.markers[marker].gap, gap, division.ring.pebbles.size)
-  (likeness(after, solution).1, keeps_owners, -marker, -way)
-}
-
 // Each marker that's out of place, with each gap that needs one.
 fn moves_toward(division: Division, solution: Division) -> List<(Size, Size)> {
   claim every marker: Size {
@@ -158,15 +176,18 @@ fn moves_toward(division: Division, solution: Division) -> List<(Size, Size)> {
   moves
 }
 
-// If the cuts are already the solution's, there's no move to tell it apart from another.
-fn merit_of_next_move(division: Division, solution: Division) -> Merit {
-  require division.ring == solution.ring, division.markers.size == solution.markers.size
-  claim result.0 <= division.markers.size
-  claim (result.0 == division.markers.size) == is_one_move_from(solution, division)
+fn merit(division: Division, solution: Division, marker: Size, gap: Size) -> Merit {
+  require marker < division.markers.size, gap < division.ring.pebbles.size
+  claim result.gifts == gifts_kept(solution, division.moved(marker, gap))
 
-  some(:move(marker, gap)) = next_move(division, solution) else return (0, true, 0, 0)
-  merit(division, solution, marker, gap)
+  after = division.moved(marker, gap)
+  keeps_owners = after.markers.map(it => it.owner) == division.markers.map(it => it.owner)
+  way = distance(division.markers[marker].gap, gap, division.ring.pebbles.size)
+  Merit { gifts: count_gifts(after, solution), keeps_owners, earliness: -marker, shortness: -way }
 }
+
+// How far apart two gaps are, the short way round a ring of this size.
+fn distance(a: Size, b: Size, size: Size) -> Int { min((a - b).abs(), size - (a - b).abs()) }
 
 fn next_gift(division: Division, solution: Division) -> Step? {
   proved require has_cuts_of(division, solution) and has_cuts_of(solution, division)
@@ -180,6 +201,3 @@ fn next_gift(division: Division, solution: Division) -> Step? {
   wanted = try solution.markers.first_where(it => it.gap == division.markers[arc].gap)
   :give(arc, wanted.owner)
 }
-
-// How far apart two gaps are, the short way round a ring of this size.
-fn distance(a: Size, b: Size, size: Size) -> Int { min((a - b).abs(), size - (a - b).abs()) }
