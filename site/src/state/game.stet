@@ -6,7 +6,6 @@ import ../rules/round { Round, Step }
 import ../rules/star { Event }
 import ./address
 import ./hand
-import ./hint_cost
 import ./saving
 import ./sound
 import ./unfinished
@@ -66,7 +65,7 @@ fn begin(take next: Round, cause: Event) {
   clear_the_table()
   @history.clear()
   @round = next
-  hint_cost.update(@round.puzzle.ring, cause)
+  saving.save_beginning(@round, cause)
 }
 
 fn change_to(take next: Round) {

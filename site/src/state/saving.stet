@@ -1,12 +1,17 @@
-// What a move or a hint changes in each of the browser's four stores: the hints that count, the
-// twelve's standings, Your nests and the half-played boards.
+// What playing changes in each of four stores in the browser: the hints that count, the twelve's
+// standings, Your nests and the half-played boards.
 import ../rules/fairness { is_fair }
 import ../rules/round { Round }
-import ../rules/star { earned }
+import ../rules/star { Event, earned }
 import ./hint_cost
 import ./progress
 import ./unfinished
 import ./your_nests
+
+// Opening a ring, or beginning it again, may forgive its hint. It changes nothing else.
+// This takes the whole round because the runtime walks a new puzzle the first time that one is
+// passed on. That can take 0.15 seconds, which would otherwise fall on the first move.
+pub fn save_beginning(round: Round, cause: Event) { hint_cost.update(round.puzzle.ring, cause) }
 
 pub fn save_move(round: Round, was_won: Bool, is_at_start: Bool) {
   ring = round.puzzle.ring
