@@ -4,7 +4,8 @@ import ./test_helpers/first_nest {
   first_title, plain_truce, second_title, starred_truce, win_first_nest,
 }
 import ./test_helpers/gestures {
-  advice_in, gaps, give_arc, open_nest, owners, pins, pull_marker, title_in, your_nests_in,
+  advice_in, arc_tag, gaps, give_arc, is_settled, knob, open_nest, owners, pins, pull_marker,
+  title_in, your_nests_in,
 }
 import ./test_helpers/saves {
   first_key, saved_board, saved_marker, saved_progress, saved_record, store_boards, store_debt,
@@ -12,6 +13,25 @@ import ./test_helpers/saves {
 }
 
 with test_tabs
+
+test "the first game goes as README.md shows it" {
+  tab = open_tab("/")
+  expect title_in(tab) == "Nest 1: First Thaw"
+  expect tab.texts(css("#goal")) == ["Share every color equally among 2 penguins with 2 cuts"]
+  expect tab.texts(css("#penguin-pip .remark")) == ["Squawk! I’m short 3 red and 2 blue."]
+
+  tab.click(knob(1))
+  expect advice_in(tab) == "Choose a gap for marker 1."
+  tab.click("Cut before pebble 9")
+
+  tab.click(arc_tag(1))
+  expect advice_in(tab) == "Give this arc to a penguin, or to the egg to leave it in the nest."
+  tab.click("Give the arc to Pip")
+  expect tab.texts(css("#penguin-pip .remark")) == ["That’s just my share!"]
+
+  give_arc(tab, 2, "Mabel")
+  expect is_settled(tab) and advice_in(tab) == "Truce! Everyone has 3 red and 2 blue. ★ No hints"
+}
 
 test "the pebbles are drawn in order, clockwise from the top" {
   tab = open_tab("/")
